@@ -5,7 +5,7 @@ import json { Json }
 import keys
 import sql { Row }
 import server/auth
-import server/http { Staff }
+import server/http { SignedIn, Staff }
 import server/tables
 import server/verbs { HasRole }
 
@@ -16,10 +16,12 @@ pub type Role = grower | analyst | clerk | admin
 pub Role is Json
 pub Role is Row
 
+const analyst_rank = 1
 const clerk_rank = 2
-expect clerk_rank == Int(Role.clerk)
+expect analyst_rank == Int(Role.analyst) and clerk_rank == Int(Role.clerk)
 
 // Each of these also lets in the roles above it.
+pub type Analyst = HasRole<Text, analyst_rank>
 pub type Clerk = HasRole<Text, clerk_rank>
 pub type Admin = Staff<Text>
 
@@ -60,4 +62,17 @@ pub fn accounts(admin: Admin) -> sql.Writable<Accounts, sql.Everyone> {
 pub type Families {}
 Families is tables.Shared { name = "family" }
 
+pub fn families(_: SignedIn<Text>) -> sql.Rows<Families> { Families.rows().read_only() }
 pub fn edit_families(_: Clerk) -> sql.Writable<Families, sql.Everyone> { Families.rows() }
+
+pub type Varieties {}
+Varieties is tables.Shared { name = "variety" }
+
+pub fn varieties(_: SignedIn<Text>) -> sql.Rows<Varieties> { Varieties.rows().read_only() }
+pub fn edit_varieties(_: Clerk) -> sql.Writable<Varieties, sql.Everyone> { Varieties.rows() }
+
+pub type Growers {}
+Growers is tables.Shared { name = "grower" }
+
+pub fn growers(_: Analyst) -> sql.Rows<Growers> { Growers.rows().read_only() }
+pub fn edit_growers(_: Clerk) -> sql.Writable<Growers, sql.Everyone> { Growers.rows() }

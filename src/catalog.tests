@@ -1,6 +1,5 @@
 import keys
 import server/scenarios
-import server/test_db
 import ./scene { sign_up, with_server }
 
 with scenarios
@@ -13,6 +12,30 @@ test "a clerk adds and renames a family, and an analyst can't" {
     expect clerk.put("/families/rose", `{"name":"Roses"}`).status() == 204
     expect analyst.put("/families/rose", `{"name":"Tulips"}`).status() == 403
     expect clerk.put("/families/Rose", `{"name":"Roses"}`).status() == 404
-    expect test_db.rows("select name from family") == [[some("Roses")]]
+    expect analyst.get("/families").json_at("items") == `[{"code":"rose","name":"Roses"}]`
+  })
+}
+
+test "a variety belongs to a known family" {
+  with_server(() => {
+    clerk = sign_up("cees", :clerk)
+    avalanche = `{"name":"Avalanche","family":"rose"}`
+    refused = clerk.put("/varieties/avalanche", avalanche)
+    expect refused.status() == 400 and refused.text_at("field") == "family"
+
+    _ = clerk.put("/families/rose", `{"name":"Roses"}`)
+    expect clerk.put("/varieties/avalanche", avalanche).status() == 204
+    expect clerk.get("/varieties").text_at("items.0.family") == "rose"
+  })
+}
+
+test "growers are listed by code, a page at a time" {
+  with_server(() => {
+    clerk = sign_up("cees", :clerk)
+    for code in ["bo", "ann"] { _ = clerk.put("/growers/{code}", `{"name":"A nursery"}`) }
+
+    first = clerk.get("/growers?limit=1")
+    expect first.text_at("items.0.code") == "ann"
+    expect clerk.get("/growers?after={first.text_at("next")}").text_at("items.0.code") == "bo"
   })
 }

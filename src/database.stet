@@ -28,5 +28,16 @@ pub Migrations is db.Schema {
       "create_family",
       `create table family (code text collate "C" primary key, name text not null)`,
     ),
+    db.step(
+      "create_variety_and_grower",
+      """
+        create table variety (
+          code text collate "C" primary key,
+          name text not null,
+          family text collate "C" not null references family,
+          unique (code, family));
+        create table grower (code text collate "C" primary key, name text not null)
+        """,
+    ),
   ]
 }
