@@ -75,4 +75,5 @@ pub type Growers {}
 Growers is tables.Shared { name = "grower" }
 
 pub fn growers(_: Analyst) -> sql.Rows<Growers> { Growers.rows().read_only() }
+pub fn growers_for_admin(_: Admin) -> sql.Rows<Growers> { Growers.rows().read_only() }
 pub fn edit_growers(_: Clerk) -> sql.Writable<Growers, sql.Everyone> { Growers.rows() }

@@ -1,6 +1,6 @@
 import keys
 import server/scenarios { anonymous }
-import ./scene { sign_up, admin, with_server }
+import ./scene { sign_up, sign_up_grower, admin, with_server }
 
 with scenarios
 with Keys, keys.KeyChecks = scene.fake_keys()
@@ -12,5 +12,30 @@ test "only an admin hands out tokens, and a new token ends the last one" {
     expect anonymous().post("/accounts/2/token", "").status() == 401
     expect admin().post("/accounts/2/token", "").status() == 201
     expect clerk.post("/accounts/2/token", "").status() == 401
+  })
+}
+
+test "an account names a known grower exactly if that's its role" {
+  with_server(() => {
+    _ = sign_up_grower("ann")
+    for refused in [
+      `{"name":"Bo","role":"grower"}`,
+      `{"name":"Bo","role":"grower","grower":"bo"}`,
+      `{"name":"Bo","role":"clerk","grower":"ann"}`,
+    ] {
+      expect admin().post("/accounts", refused).status() == 400
+    }
+
+    listed = admin().get("/accounts")
+    expect listed.int_at("items.size") == 2 and listed.text_at("items.1.grower") == "ann"
+  })
+}
+
+test "a token that's ended no longer signs in" {
+  with_server(() => {
+    ann = sign_up_grower("ann")
+    expect ann.get("/families").status() == 200
+    expect admin().delete("/accounts/2/token").status() == 204
+    expect ann.get("/families").status() == 401
   })
 }

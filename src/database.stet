@@ -39,5 +39,13 @@ pub Migrations is db.Schema {
         create table grower (code text collate "C" primary key, name text not null)
         """,
     ),
+    db.step(
+      "tie_accounts_to_growers",
+      """
+        alter table account
+          add grower text collate "C" references grower,
+          add constraint grower_fits_role check ((role = 'grower') = (grower is not null))
+        """,
+    ),
   ]
 }

@@ -24,8 +24,21 @@ fn with_token(name: Str, token: Str) -> TestClient {
 
 pub fn admin() -> TestClient { with_token("admin", admin_token) }
 
-pub fn sign_up(name: Str, role: Role) -> TestClient {
-  body = json.object().text("name", name).text("role", role.name).finish()
+fn add_account(name: Str, body: Str) -> TestClient {
   id = admin().post("/accounts", body).int_at("id")
   with_token(name, admin().post("/accounts/{id}/token", "").text_at("token"))
+}
+
+pub fn sign_up(name: Str, role: Role) -> TestClient {
+  add_account(name, json.object().text("name", name).text("role", role.name).finish())
+}
+
+pub fn add_grower(code: Str) {
+  expect admin().put("/growers/{code}", json.object().text("name", code).finish()).status() == 204
+}
+
+pub fn sign_up_grower(code: Str) -> TestClient {
+  add_grower(code)
+  body = json.object().text("name", code).text("role", "grower").text("grower", code).finish()
+  add_account(code, body)
 }
