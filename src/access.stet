@@ -6,6 +6,7 @@ import keys
 import sql { Row }
 import server/auth
 import server/http { SignedIn, Staff }
+import server/row_ids
 import server/tables
 import server/verbs { HasRole }
 
@@ -46,6 +47,10 @@ pub fn sign_in(request: http.SignInRequest, admin_token: keys.Key) -> auth.SignI
   })
 }
 
+pub fn account_id(caller: SignedIn<Text>) -> Int {
+  caller.id.to_int() else panic("sign_in gives each caller their account's id")
+}
+
 // ## Tables
 
 pub type Accounts {}
@@ -77,3 +82,18 @@ Growers is tables.Shared { name = "grower" }
 pub fn growers(_: Analyst) -> sql.Rows<Growers> { Growers.rows().read_only() }
 pub fn growers_for_admin(_: Admin) -> sql.Rows<Growers> { Growers.rows().read_only() }
 pub fn edit_growers(_: Clerk) -> sql.Writable<Growers, sql.Everyone> { Growers.rows() }
+
+pub type Batches {}
+Batches is tables.Shared { name = "batch" }
+
+// A reply that shows a batch's reference needs an `Id<Batches>`.
+pub Batches is row_ids.Table {
+  fn column() -> row_ids.Column { Batches.whole().ids_in("reference") }
+}
+
+pub fn edit_batches(_: Clerk) -> sql.Writable<Batches, sql.Everyone> { Batches.rows() }
+
+pub type Lots {}
+Lots is tables.Shared { name = "lot" }
+
+pub fn edit_lots(_: Clerk) -> sql.Writable<Lots, sql.Everyone> { Lots.rows() }

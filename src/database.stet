@@ -47,5 +47,31 @@ pub Migrations is db.Schema {
           add constraint grower_fits_role check ((role = 'grower') = (grower is not null))
         """,
     ),
+    db.step(
+      "create_batch_and_lot",
+      """
+        create table batch (
+          reference text collate "C" primary key,
+          fingerprint text not null,
+          lots bigint not null,
+          stems bigint not null,
+          loaded_by bigint not null references account,
+          loaded_at timestamptz not null default now());
+        create table lot (
+          id bigserial primary key,
+          batch text collate "C" not null references batch,
+          grower text collate "C" not null references grower,
+          family text collate "C" not null,
+          variety text collate "C" not null,
+          length_cm integer not null check (length_cm > 0),
+          quality text not null,
+          day date not null,
+          stems integer not null check (stems > 0),
+          price numeric(7, 3) not null check (price > 0),
+          foreign key (variety, family) references variety (code, family) on update cascade);
+        create index lot_by_batch on lot (batch);
+        create index lot_by_product on lot (variety, day, length_cm, quality)
+        """,
+    ),
   ]
 }

@@ -2,12 +2,14 @@
 // and clock, which starts on Monday 2027-03-01.
 import json
 import keys { FakeKeys }
+import time { Date }
 import server/db { Schema }
-import server/scenarios { TestClient, as_user }
+import server/scenarios { Reply, TestClient, as_user }
 import server/test_db
 import ./access { Role }
 import ./database
 import ./main as server
+import ./market { Code, Day, Length, LotStems, Price, Quality, Sale }
 
 const admin_token: Str = "the admin's token for tests"
 
@@ -41,4 +43,40 @@ pub fn sign_up_grower(code: Str) -> TestClient {
   add_grower(code)
   body = json.object().text("name", code).text("role", "grower").text("grower", code).finish()
   add_account(code, body)
+}
+
+// Stocks the catalog with two roses, a tulip and five growers, and returns a clerk.
+pub fn open_auction() -> TestClient {
+  clerk = sign_up("cees", :clerk)
+  for family in ["rose", "tulip"] { _ = clerk.put("/families/{family}", `{"name":"A family"}`) }
+  for (variety, family) in [("avalanche", "rose"), ("naomi", "rose"), ("strong-gold", "tulip")] {
+    body = json.object().text("name", variety).text("family", family).finish()
+    expect clerk.put("/varieties/{variety}", body).status() == 204
+  }
+
+  for grower in ["ann", "bo", "cas", "dirk", "eva"] { add_grower(grower) }
+  clerk
+}
+
+pub fn day(text: Str) -> Day { Date.read(text) else panic("a test's day is a date") }
+
+// The first of February 2027 is the Monday of week 5.
+pub fn sale(
+  stems: LotStems,
+  price: Price,
+  on: Str = "2027-02-01",
+  grower: Code = "ann",
+  variety: Code = "avalanche",
+  length_cm: Length = 50,
+  quality: Quality = :a1,
+) -> Sale {
+  Sale { grower, variety, length_cm, quality, day: day(on), stems, price }
+}
+
+pub fn send(clerk: TestClient, reference: Str, sales: [Sale]) -> Reply {
+  clerk.put("/batches/{reference}", json.object().put("sales", sales).finish())
+}
+
+pub fn load(clerk: TestClient, reference: Str, sales: [Sale]) {
+  expect send(clerk, reference, sales).status() == 200
 }

@@ -1,0 +1,91 @@
+// Clerks load sales in batches. Two real lots can be alike in every field, so it's the batch's
+// reference that keeps a sale from being counted twice.
+import codec
+import error
+import json { Json }
+import sha256
+import sql { Row }
+import time
+import server/db { Tx }
+import server/http
+import server/row
+import server/row_ids { Id }
+import server/verbs { Verbs }
+import ./access { Batches, Clerk }
+import ./market { Code, Sale }
+
+pub fn add_routes(edit router: http.Router<Text>) {
+  // The reference does the job of an idempotency key, and never expires.
+  router.with(http.Options { max_body: 4_000_000, cpu: 5s }, group => {
+    group.change("PUT /batches/:reference", load_batch, key: :ignored)
+  })
+}
+
+const max_sales = 10_000
+
+type Sales = List<Sale> where 1 <= it.size <= max_sales
+data NewBatch is Json { sales: Sales }
+
+data Batch is Json, Row {
+  reference: Id<Batches>,
+  lots: Int,
+  stems: Int,
+  loaded_by: Int,
+  loaded_at: Moment,
+}
+
+data Stored is Row { batch: Batch, fingerprint: Text }
+
+fn load_batch(clerk: Clerk, edit tx: Tx, reference: Code, new: NewBatch) -> Batch {
+  batches = access.edit_batches(clerk)
+  fingerprint = codec.hex(sha256.sha256(json.encode(new.sales)))
+  if tx.one<Stored>("select * from {batches} where reference = {reference}") is some(stored) {
+    if stored.fingerprint == fingerprint { return stored.batch }
+    fail error.conflict("other sales were loaded under that reference", code: "reference_taken")
+  }
+
+  lots = checked_lots(clerk, edit tx, reference, new.sales)
+  stems = new.sales.sum(sale => Int(sale.stems))
+  batch = row.required(tx.execute_one<Batch>("""
+    insert into {batches} (reference, fingerprint, lots, stems, loaded_by)
+    values ({reference}, {fingerprint}, {lots.size}, {stems}, {access.account_id(clerk.caller)})
+    returning *
+    """))
+
+  _ = tx.insert_all(access.edit_lots(clerk), lots)
+  batch
+}
+
+data NewLot is Row { batch: Code, family: Code, sale: Sale }
+data InFamily is Row { code: Code, family: Code }
+
+// Fails at the first sale that isn't in the catalog, or whose day hasn't come.
+fn checked_lots(clerk: Clerk, edit tx: Tx, batch: Code, sales: [Sale]) -> List<NewLot> {
+  named_growers = Set.of(sales.map(sale => sale.grower)).keys()
+  growers = Set.of(
+    tx.all<Code>("select code from {access.edit_growers(clerk)} where code = any({named_growers})")
+  )
+
+  named_varieties = Set.of(sales.map(sale => sale.variety)).keys()
+  varieties = tx.all<InFamily>(
+    "select code, family from {access.varieties(clerk.caller)} where code = any({named_varieties})"
+  )
+  families = Map.of(varieties, variety => (variety.code, variety.family))
+
+  // It may already be tomorrow where the auction is.
+  last_day = time.date(row.required(tx.one<Moment>("select now()")) + 24h)
+
+  var lots = List<NewLot>()
+  for at, sale in sales {
+    if not growers.has(sale.grower) { fail bad_sale(at, "grower", "isn't a known grower") }
+    family = families.get(sale.variety) else fail bad_sale(at, "variety", "isn't a known variety")
+    if sale.day > last_day { fail bad_sale(at, "day", "is in the future") }
+    lots.push(NewLot { batch, family, sale })
+  }
+
+  lots
+}
+
+fn bad_sale(at: Int, field: Str, reason: error.Sentence) -> error.Error {
+  error.with_field(error.bad_request(reason), "sales[{at}].{field}")
+}

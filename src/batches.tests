@@ -1,0 +1,93 @@
+import json
+import keys
+import tasks
+import server/scenarios
+import server/test_db
+import ./scene { load, open_auction, sale, send, sign_up, with_server }
+
+with scenarios
+with Keys, keys.KeyChecks = scene.fake_keys()
+
+fn stored_stems() -> Int {
+  total = test_db.rows("select coalesce(sum(stems), 0) from lot")[0][0]
+  total?.to_int() else panic("a sum is a number")
+}
+
+test "lots that are alike all count, but a batch that's sent again doesn't" {
+  with_server(() => {
+    clerk = open_auction()
+    sales = [sale(100, 0.5), sale(100, 0.5)]
+    first = send(clerk, "monday", sales)
+    expect first.int_at("lots") == 2 and first.int_at("stems") == 200
+    expect send(clerk, "monday", sales).body == first.body
+    expect send(clerk, "monday", [sale(100, 0.5), sale(100, 0.6)]).status() == 409
+    expect stored_stems() == 200
+  })
+}
+
+test "one bad sale refuses its whole batch, and is named" {
+  with_server(() => {
+    clerk = open_auction()
+    for (field, bad) in [
+      ("grower", sale(1, 1, grower: "nobody")),
+      ("variety", sale(1, 1, variety: "nothing")),
+      ("day", sale(1, 1, on: "2027-03-03")),
+    ] {
+      refused = send(clerk, "monday", [sale(100, 0.5), bad])
+      expect refused.status() == 400 and refused.text_at("field") == "sales[1].{field}"
+    }
+
+    expect stored_stems() == 0
+    load(clerk, "monday", [sale(1, 1, on: "2027-03-02")])
+  })
+}
+
+test "a value that no sale could have is refused, and never rounded" {
+  with_server(() => {
+    clerk = open_auction()
+    good = json.object().put("sales", [sale(100, 0.5)]).finish()
+    for (from, to) in [
+      (":100", ":0"),
+      (":100", ":1.5"),
+      (":100", ":1000001"),
+      ("0.500", "0"),
+      ("0.500", "-0.5"),
+      ("0.500", "0.5005"),
+      ("0.500", "1000.001"),
+      (":50", ":0"),
+      ("A1", "A3"),
+      ("02-01", "02-30"),
+      ("2027", "0207"),
+    ] {
+      expect clerk.put("/batches/monday", good.replace(from, to)).status() == 400
+    }
+
+    expect send(clerk, "monday", []).status() == 400
+    expect send(sign_up("anna", :analyst), "monday", [sale(1, 1)]).status() == 403
+    expect stored_stems() == 0
+  })
+}
+
+test "when clerks use one reference at once, only one batch counts" {
+  with_server(() => {
+    clerks = [open_auction(), sign_up("carla", :clerk), sign_up("chris", :clerk)]
+    stems = [100, 100, 7]
+    replies = tasks.map_index(3, i => send(clerks[i], "monday", [sale(stems[i], 0.5)]))
+    kept = stored_stems()
+    expect stems.has(kept)
+    for i, reply in replies {
+      expect reply.status() == if stems[i] == kept { 200 } else { 409 }
+    }
+  })
+}
+
+test "whatever fails, a batch is stored whole or not at all, and a retry stores it once" {
+  with_server(() => {
+    clerk = open_auction()
+    sales = [sale(100, 0.5), sale(20, 0.7, grower: "bo")]
+    reply = simulate(() => send(clerk, "monday", sales))
+    expect stored_stems() == 120 or (stored_stems() == 0 and reply.end is not :status(200))
+    load(clerk, "monday", sales)
+    expect stored_stems() == 120
+  })
+}
