@@ -91,6 +91,7 @@ pub Batches is row_ids.Table {
   fn column() -> row_ids.Column { Batches.whole().ids_in("reference") }
 }
 
+pub fn batches(_: Analyst) -> sql.Rows<Batches> { Batches.rows().read_only() }
 pub fn edit_batches(_: Clerk) -> sql.Writable<Batches, sql.Everyone> { Batches.rows() }
 
 pub type Lots {}

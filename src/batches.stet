@@ -6,15 +6,19 @@ import json { Json }
 import sha256
 import sql { Row }
 import time
-import server/db { Tx }
+import server/db { Page, Tx }
 import server/http
+import server/owned
 import server/row
 import server/row_ids { Id }
 import server/verbs { Verbs }
-import ./access { Batches, Clerk }
+import ./access { Analyst, Batches, Clerk }
 import ./market { Code, Sale }
 
 pub fn add_routes(edit router: http.Router<Text>) {
+  router.read("GET /batches", list_batches)
+  router.change("DELETE /batches/:reference", withdraw_batch)
+
   // The reference does the job of an idempotency key, and never expires.
   router.with(http.Options { max_body: 4_000_000, cpu: 5s }, group => {
     group.change("PUT /batches/:reference", load_batch, key: :ignored)
@@ -32,6 +36,23 @@ data Batch is Json, Row {
   stems: Int,
   loaded_by: Int,
   loaded_at: Moment,
+  withdrawn_by: Int?,
+  withdrawn_at: Moment?,
+}
+
+fn list_batches(analyst: Analyst, paging: owned.Wanted<500>) -> Page<Batch> {
+  db.page<Batch>(access.batches(analyst), "loaded_at desc, reference desc", paging.page())
+}
+
+// The batch's own row stays, so that a late retry of its load can't bring the sales back.
+fn withdraw_batch(clerk: Clerk, edit tx: Tx, reference: Code) {
+  tx.must_change("""
+    update {access.edit_batches(clerk)}
+    set withdrawn_by = coalesce(withdrawn_by, {access.account_id(clerk.caller)}),
+      withdrawn_at = coalesce(withdrawn_at, now())
+    where reference = {reference}
+    """)
+  tx.execute("delete from {access.edit_lots(clerk)} where batch = {reference}")
 }
 
 data Stored is Row { batch: Batch, fingerprint: Text }
@@ -40,6 +61,10 @@ fn load_batch(clerk: Clerk, edit tx: Tx, reference: Code, new: NewBatch) -> Batc
   batches = access.edit_batches(clerk)
   fingerprint = codec.hex(sha256.sha256(json.encode(new.sales)))
   if tx.one<Stored>("select * from {batches} where reference = {reference}") is some(stored) {
+    if stored.batch.withdrawn_at is not none {
+      fail error.conflict("that batch was withdrawn, so use a new reference", code: "withdrawn")
+    }
+
     if stored.fingerprint == fingerprint { return stored.batch }
     fail error.conflict("other sales were loaded under that reference", code: "reference_taken")
   }

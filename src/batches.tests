@@ -1,6 +1,8 @@
+import error
 import json
 import keys
 import tasks
+import server/db
 import server/scenarios
 import server/test_db
 import ./scene { load, open_auction, sale, send, sign_up, with_server }
@@ -89,5 +91,41 @@ test "whatever fails, a batch is stored whole or not at all, and a retry stores 
     expect stored_stems() == 120 or (stored_stems() == 0 and reply.end is not :status(200))
     load(clerk, "monday", sales)
     expect stored_stems() == 120
+  })
+}
+
+test "a withdrawn batch no longer counts, and a late retry doesn't bring it back" {
+  with_server(() => {
+    (clerk, analyst) = (open_auction(), sign_up("anna", :analyst))
+    load(clerk, "monday", [sale(100, 0.5)])
+    load(clerk, "tuesday", [sale(20, 0.5)])
+    expect analyst.delete("/batches/monday").status() == 403
+    expect clerk.delete("/batches/sunday").status() == 404
+    expect clerk.delete("/batches/monday").status() == 204
+    expect scene.admin().delete("/batches/monday").status() == 204
+    expect send(clerk, "monday", [sale(100, 0.5)]).text_at("code") == "withdrawn"
+    expect stored_stems() == 20
+
+    listed = analyst.get("/batches")
+    expect listed.text_at("items.0.reference") == "tuesday"
+    expect listed.int_at("items.1.withdrawn_by") == 2
+  })
+}
+
+test "the database refuses to let a batch and its lots disagree" {
+  with_server(() => {
+    load(open_auction(), "monday", [sale(100, 0.5), sale(20, 0.5)])
+    with db.Pool = db.new_pool(), db.Db = test_db.of_scene() {
+      expect db.transaction(
+        tx => tx.execute("delete from lot where stems = 20")
+      ) fails error.Error { status: 500, .. }
+      expect db.transaction(
+        tx => tx.execute("update lot set stems = stems + 1")
+      ) fails error.Error { status: 500, .. }
+      expect db.transaction(
+        tx => tx.execute("update batch set withdrawn_at = now()")
+      ) fails error.Error { status: 500, .. }
+      db.transaction(tx => tx.execute("update lot set stems = 60"))
+    }
   })
 }

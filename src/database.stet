@@ -1,5 +1,6 @@
 // The tables. `stet test` checks every statement in the program against them.
 import server/db
+import server/db_rules
 import server/idempotency_sql
 
 pub type Migrations {}
@@ -71,6 +72,19 @@ pub Migrations is db.Schema {
           foreign key (variety, family) references variety (code, family) on update cascade);
         create index lot_by_batch on lot (batch);
         create index lot_by_product on lot (variety, day, length_cm, quality)
+        """,
+    ),
+    db.step(
+      "withdraw_batches",
+      "alter table batch add withdrawn_by bigint references account, add withdrawn_at timestamptz",
+    ),
+    db_rules.always(
+      "batch_is_whole_or_withdrawn",
+      "batch",
+      """
+        (select count(*) = case when batch.withdrawn_at is null then batch.lots else 0 end
+           and coalesce(sum(lot.stems), 0) = case when batch.withdrawn_at is null then batch.stems else 0 end
+         from lot where lot.batch = batch.reference)
         """,
     ),
   ]
