@@ -1,0 +1,31 @@
+#!/usr/bin/env python3
+"""Sends the largest batch, with the longest codes and the largest numbers."""
+from auction import server, timed
+
+MAX_SALES, MAX_STEMS, MAX_PRICE = 10_000, 1_000_000, 1_000
+FAMILY, VARIETY, GROWER = "f" * 40, "v" * 40, "g" * 40
+
+
+def sales(count, day, price):
+    """Each of 4,000 products in turn."""
+    return [
+        dict(grower=GROWER, variety=VARIETY, length_cm=1 + i % 1000,
+             quality=["A1", "A2", "B1", "B2"][i // 1000 % 4], day=day, stems=MAX_STEMS, price=price)
+        for i in range(count)
+    ]
+
+
+with server() as admin:
+    admin.put(f"/families/{FAMILY}", name="F")
+    admin.put(f"/varieties/{VARIETY}", name="V", family=FAMILY)
+    admin.put(f"/growers/{GROWER}", name="G")
+
+    too_many = {"sales": sales(MAX_SALES + 1, "2024-01-01", 1)}
+    admin.call("PUT", "/batches/too-many", too_many, expect=[400])
+    with timed("loading"):
+        batch = admin.put("/batches/cheap", sales=sales(MAX_SALES, "2024-01-01", 0.001))
+    assert batch["stems"] == MAX_SALES * MAX_STEMS
+    admin.put("/batches/dear", sales=sales(MAX_SALES, "2024-01-08", MAX_PRICE))
+
+    with timed("withdrawing"):
+        admin.call("DELETE", "/batches/dear")
