@@ -1,0 +1,19 @@
+import ./scene { day }
+
+expect "{Week.of(day("2027-02-01"))}" == "2027-W05"
+expect "{Week.of(day("2027-02-07"))}" == "2027-W05"
+expect "{Week.of(day("2027-01-03"))}" == "2026-W53"
+expect "{Week.of(day("2024-12-30"))}" == "2025-W01"
+expect "{Week.of(day("1900-01-01"))}" == "1900-W01"
+expect Week.of(day("2026-12-31")).sunday() == day("2027-01-03")
+
+test "a week that doesn't exist isn't read" {
+  text = each("", "2027", "2027-W", "2027-W5", "2027-W00", "2027-W53", "2027-W-1", "0000-W01")
+  expect Week.read(text) is none
+}
+
+test "each day is in its week, which reads back" (sold_on: Day) {
+  week = Week.of(sold_on)
+  expect week.monday <= sold_on <= week.sunday()
+  expect Week.read("{week}") == week
+}
