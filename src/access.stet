@@ -97,4 +97,5 @@ pub fn edit_batches(_: Clerk) -> sql.Writable<Batches, sql.Everyone> { Batches.r
 pub type Lots {}
 Lots is tables.Shared { name = "lot" }
 
+pub fn all_lots(_: Analyst) -> sql.Rows<Lots> { Lots.rows().read_only() }
 pub fn edit_lots(_: Clerk) -> sql.Writable<Lots, sql.Everyone> { Lots.rows() }

@@ -87,5 +87,6 @@ pub Migrations is db.Schema {
          from lot where lot.batch = batch.reference)
         """,
     ),
+    db.step("index_lots_by_day", "create index lot_by_day on lot (day)"),
   ]
 }

@@ -13,11 +13,13 @@ import ./accounts
 import ./batches
 import ./catalog
 import ./database
+import ./totals
 
 fn add_routes(edit router: http.Router<Text>) {
   accounts.add_routes(edit router)
   catalog.add_routes(edit router)
   batches.add_routes(edit router)
+  totals.add_routes(edit router)
   router.health("/healthz", () => true)
 }
 

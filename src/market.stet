@@ -44,3 +44,7 @@ pub data Sale is Json, Row {
   stems: LotStems,
   price: Price,
 }
+
+// The totals of one or more lots.
+pub type Stems = Int where it >= 1
+pub type Turnover = Euros where it >= 0.001

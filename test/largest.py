@@ -27,5 +27,9 @@ with server() as admin:
     assert batch["stems"] == MAX_SALES * MAX_STEMS
     admin.put("/batches/dear", sales=sales(MAX_SALES, "2024-01-08", MAX_PRICE))
 
+    with timed("totals"):
+        totals = admin.get("/weeks/2024-W02/totals")
+    assert totals["turnover"] == MAX_SALES * MAX_STEMS * MAX_PRICE
+
     with timed("withdrawing"):
         admin.call("DELETE", "/batches/dear")
