@@ -48,3 +48,8 @@ pub data Sale is Json, Row {
 // The totals of one or more lots.
 pub type Stems = Int where it >= 1
 pub type Turnover = Euros where it >= 0.001
+
+pub data Sold is Json, Row { stems: Stems, turnover: Turnover }
+
+// Lots are equivalent if they're the same product, whoever grew them.
+pub data Product is Json, Row { variety: Code, length_cm: Length, quality: Quality }
