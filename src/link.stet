@@ -2,7 +2,7 @@
 // the matched products' price changes, each weighted by its share of their turnover in both weeks.
 //
 // Shares and logarithms are whole numbers of trillionths, so that adding them up is exact.
-import ./market { Product, Sold }
+import ./market { Percent, Product, Sold }
 
 pub const one = 1_000_000_000_000
 
@@ -103,4 +103,20 @@ fn log_price_change(matched: Match) -> Int {
   // As a difference, this is exactly undone when the price goes back.
   log = F64(later).ln() - F64(earlier).ln()
   (log * F64(one)).round().to_int() else panic("the logarithm of an i128 is under 89")
+}
+
+// The week's change, or none if there was nothing to compare.
+pub fn Link.change_percent(self) -> Percent? {
+  if @terms.is_empty() { none } else { @in_percent(@log_change) }
+}
+
+// Converts a part of `log_change` into the same part of the change in percent.
+pub fn Link.in_percent(self, pull: Int) -> Percent {
+  claim if pull == 0 { result == 0 }
+
+  if pull == 0 { return 0 }
+  log = F64(@log_change) / F64(one)
+  stretch = if @log_change == 0 { 1.0 } else { log.expm1() / log }
+  Percent.from_float(100.0 * stretch * F64(pull) / F64(one), :half_up)
+    else panic("no price is more than a million times another")
 }

@@ -13,6 +13,7 @@ import ./accounts
 import ./batches
 import ./catalog
 import ./database
+import ./index
 import ./totals
 
 fn add_routes(edit router: http.Router<Text>) {
@@ -20,6 +21,7 @@ fn add_routes(edit router: http.Router<Text>) {
   catalog.add_routes(edit router)
   batches.add_routes(edit router)
   totals.add_routes(edit router)
+  index.add_routes(edit router)
   router.health("/healthz", () => true)
 }
 

@@ -33,6 +33,7 @@ pub type LotStems = Int where 1 <= it <= 1_000_000
 pub type Length = Int where 1 <= it <= 1_000
 
 pub type Day = Date where 1900 <= it.year <= 2999, "must be in the years 1900 to 2999"
+pub const first_day: Day = Date { year: 1900, month: 1, day: 1 }
 
 // One lot, as a clerk reports it.
 pub data Sale is Json, Row {
@@ -53,3 +54,26 @@ pub data Sold is Json, Row { stems: Stems, turnover: Turnover }
 
 // Lots are equivalent if they're the same product, whoever grew them.
 pub data Product is Json, Row { variety: Code, length_cm: Length, quality: Quality }
+
+pub type Percent = Decimal(4)
+pub type MeanPrice = Decimal(4)
+
+// Euros for each stem. This is for showing, and nothing is worked out from it.
+pub fn Sold.mean_price(self) -> MeanPrice {
+  MeanPrice.from_ratio(@turnover.units, 1_000 * @stems, :half_up)
+    else panic("a mean of prices is a price")
+}
+
+pub fn total(parts: [Sold]) -> Sold? {
+  claim (result is none) == parts.is_empty()
+  claim if result is some(whole) {
+    whole.stems == parts.sum(part => part.stems)
+      and whole.turnover == parts.sum(part => part.turnover)
+  }
+
+  if parts.is_empty() { return none }
+  Sold {
+    stems: parts.sum(part => Int(part.stems)),
+    turnover: parts.sum(part => Euros(part.turnover)),
+  }
+}

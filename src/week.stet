@@ -8,7 +8,12 @@ pub type Week { pub readonly monday: Day }
 // The first Day is a Monday, so every Day's week begins on one.
 pub fn Week.of(day: Day) -> Week { Week { monday: day.monday() } }
 
-pub fn Week.sunday(self) -> Date { @monday.plus_days(6) else panic("dates go far past any Day") }
+pub fn Week.sunday(self) -> Date { @days_later(6) }
+pub fn Week.next_monday(self) -> Date { @days_later(7) }
+
+fn Week.days_later(self, days: u8) -> Date {
+  @monday.plus_days(days) else panic("dates go far past any Day")
+}
 
 pub Week is Shown {
   fn text(self) -> Text {

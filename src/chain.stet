@@ -1,0 +1,57 @@
+// Chains one family's links into an index. Only the logarithm is carried from week to week, so
+// rounding a published figure never affects a later one.
+import json { Json }
+import ./link { Link, WeekSales, only_mix_changed }
+import ./market { MeanPrice, Percent }
+import ./week { Week }
+
+pub type Level = Decimal(4)
+
+pub data Point {
+  week: Week,
+  index: Level?,
+  compared_with: Week?,
+  change_percent: Percent?,
+  average_price: MeanPrice,
+  stems: Int,
+  matched_stems: Int,
+  matched_products: Int,
+}
+
+pub Point is Json { writes_null = true }
+
+pub type Chain { last_week: Week? = none, last_sales: WeekSales = Map(), log_level: Int = 0 }
+
+pub fn Chain.new() -> Chain { Chain {} }
+
+// None if it's over 900 trillion, which only absurd prices could lead to.
+fn level(log_level: Int) -> Level? {
+  Level.from_float(100.0 * (F64(log_level) / F64(link.one)).exp(), :half_up)
+}
+
+// Takes the next week in which the family sold anything.
+pub fn Chain.add(edit self, week: Week, take sales: WeekSales) -> Point {
+  require not sales.is_empty()
+
+  claim @log_level == old @log_level + Link.between(old @last_sales, old sales).log_change
+  claim identical(@last_sales, old sales) and result.index == level(@log_level)
+
+  // A change of mix alone never moves the index.
+  claim if only_mix_changed(old @last_sales, old sales) { result.index == level(old @log_level) }
+
+  step = Link.between(@last_sales, sales)
+  sold = market.total(sales.values()) else panic("the week has sales")
+  @log_level += step.log_change
+  @last_sales = sales
+
+  Point {
+    week,
+    index: level(@log_level),
+    compared_with: replace(edit @last_week, week),
+    change_percent: step.change_percent(),
+    average_price: sold.mean_price(),
+    stems: sold.stems,
+    matched_stems: step.terms.sum(term => Int(term.matched.after.stems)),
+    matched_products: step.terms.size,
+  }
+}

@@ -1,0 +1,63 @@
+// The routes for a family's index. It's worked out from the lots at each request, so a late batch
+// or a withdrawn one shows at once, and there's no second copy to fall out of step.
+import error
+import json { Json }
+import sql { Row }
+import time { Date }
+import server/db { Tx }
+import server/http
+import server/verbs { Verbs }
+import ./access { Analyst, Lots }
+import ./chain { Chain, Point }
+import ./link { WeekSales }
+import ./market { Code, Day, Product, Sold }
+import ./week { Week }
+
+pub fn add_routes(edit router: http.Router<Text>) {
+  router.with(http.Options { cpu: 30s }, group => {
+    group.query("GET /families/:family/index", show_index)
+  })
+}
+
+// The index is 100 in the first week that has sales, from `base` on.
+data Span is http.Query { base: Week? = none, to: Week? = none }
+data Series is Json { family: Code, weeks: List<Point> }
+
+fn show_index(analyst: Analyst, edit tx: Tx, family: Code, span: Span) -> Series {
+  var lots = family_lots(analyst, edit tx, family)
+  if span.to is some(to) {
+    error.check((span.base else to).monday <= to.monday, "`to` is before `base`")
+    lots = lots.where("day <= {to.sunday()}")
+  }
+
+  // Only two weeks' products are in memory at a time, however long the history is.
+  var series = Chain.new(), weeks = List<Point>()
+  var next = first_week(edit tx, lots, span.base?.monday else market.first_day)
+  while next is some(week) {
+    weeks.push(series.add(week, week_sales(edit tx, lots, week)))
+    next = first_week(edit tx, lots, week.next_monday())
+  }
+
+  Series { family, weeks }
+}
+
+fn family_lots(analyst: Analyst, edit tx: Tx, family: Code) -> sql.Rows<Lots> {
+  families = access.families(analyst.caller)
+  _ = error.found(tx.one<Code>("select code from {families} where code = {family}"))
+  access.all_lots(analyst).where("family = {family}")
+}
+
+fn first_week(edit tx: Tx, lots: sql.Rows<Lots>, from: Date) -> Week? {
+  Week.of(try tx.one<Day>("select day from {lots} where day >= {from} order by day limit 1"))
+}
+
+data ProductSales is Row { product: Product, sold: Sold }
+
+fn week_sales(edit tx: Tx, lots: sql.Rows<Lots>, week: Week) -> WeekSales {
+  rows = tx.all<ProductSales>("""
+    select variety, length_cm, quality, sum(stems) as stems, sum(stems * price) as turnover
+    from {lots} where day between {week.monday} and {week.sunday()}
+    group by 1, 2, 3 order by 1, 2, 3
+    """)
+  Map.of(rows, row => (row.product, row.sold))
+}
