@@ -9,13 +9,15 @@ import server/http
 import server/verbs { Verbs }
 import ./access { Analyst, Lots }
 import ./chain { Chain, Point }
-import ./link { WeekSales }
-import ./market { Code, Day, Product, Sold }
+import ./link { Link, WeekSales }
+import ./market { Code, Day, Percent, Product, Sold }
+import ./movers { Mover, Unmatched }
 import ./week { Week }
 
 pub fn add_routes(edit router: http.Router<Text>) {
   router.with(http.Options { cpu: 30s }, group => {
     group.query("GET /families/:family/index", show_index)
+    group.query("GET /families/:family/index/:week", explain_week)
   })
 }
 
@@ -41,6 +43,43 @@ fn show_index(analyst: Analyst, edit tx: Tx, family: Code, span: Span) -> Series
   Series { family, weeks }
 }
 
+data Explanation {
+  family: Code,
+  week: Week,
+  compared_with: Week?,
+  change_percent: Percent?,
+  movers: List<Mover>,
+  entered: List<Unmatched>,
+  left: List<Unmatched>,
+}
+
+Explanation is Json { writes_null = true }
+
+fn explain_week(analyst: Analyst, edit tx: Tx, family: Code, week: Week) -> Explanation {
+  lots = family_lots(analyst, edit tx, family)
+  after = week_sales(edit tx, lots, week)
+  if after.is_empty() { fail error.not_found("the family sold nothing in that week") }
+
+  compared_with = last_week_before(edit tx, lots, week)
+  before = if compared_with is some(earlier) {
+    week_sales(edit tx, lots, earlier)
+  } else {
+    WeekSales()
+  }
+
+  step = Link.between(before, after)
+
+  Explanation {
+    family,
+    week,
+    compared_with,
+    change_percent: step.change_percent(),
+    movers: movers.ranked(step),
+    entered: movers.unmatched(after, before),
+    left: movers.unmatched(before, after),
+  }
+}
+
 fn family_lots(analyst: Analyst, edit tx: Tx, family: Code) -> sql.Rows<Lots> {
   families = access.families(analyst.caller)
   _ = error.found(tx.one<Code>("select code from {families} where code = {family}"))
@@ -49,6 +88,12 @@ fn family_lots(analyst: Analyst, edit tx: Tx, family: Code) -> sql.Rows<Lots> {
 
 fn first_week(edit tx: Tx, lots: sql.Rows<Lots>, from: Date) -> Week? {
   Week.of(try tx.one<Day>("select day from {lots} where day >= {from} order by day limit 1"))
+}
+
+fn last_week_before(edit tx: Tx, lots: sql.Rows<Lots>, week: Week) -> Week? {
+  Week.of(
+    try tx.one<Day>("select day from {lots} where day < {week.monday} order by day desc limit 1")
+  )
 }
 
 data ProductSales is Row { product: Product, sold: Sold }

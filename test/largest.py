@@ -31,5 +31,13 @@ with server() as admin:
         totals = admin.get("/weeks/2024-W02/totals")
     assert totals["turnover"] == MAX_SALES * MAX_STEMS * MAX_PRICE
 
+    with timed("the index"):
+        weeks = admin.get(f"/families/{FAMILY}/index")["weeks"]
+    assert abs(weeks[1]["index"] / 100_000_000 - 1) < 1e-7
+
+    with timed("the movers"):
+        why = admin.get(f"/families/{FAMILY}/index/2024-W02")
+    assert sum(mover["contribution"] for mover in why["movers"]) == weeks[1]["change_percent"]
+
     with timed("withdrawing"):
         admin.call("DELETE", "/batches/dear")
