@@ -68,7 +68,7 @@ pub fn total(parts: [Sold]) -> Sold? {
   claim (result is none) == parts.is_empty()
   claim if result is some(whole) {
     whole.stems == parts.sum(part => part.stems)
-      and whole.turnover == parts.sum(part => part.turnover)
+      and whole.turnover.units == parts.sum(part => part.turnover.units)
   }
 
   if parts.is_empty() { return none }
@@ -76,4 +76,8 @@ pub fn total(parts: [Sold]) -> Sold? {
     stems: parts.sum(part => Int(part.stems)),
     turnover: parts.sum(part => Euros(part.turnover)),
   }
+}
+
+pub fn Sale.product(self) -> Product {
+  Product { variety: @variety, length_cm: @length_cm, quality: @quality }
 }
