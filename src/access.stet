@@ -1,14 +1,17 @@
 // Who is calling, and which rows they may reach. A statement takes each table from one of these
 // functions, so a handler can't reach one without the caller that it needs.
 
+import error
 import json { Json }
 import keys
 import sql { Row }
 import server/auth
+import server/db { Tx }
 import server/http { SignedIn, Staff }
 import server/row_ids
 import server/tables
 import server/verbs { HasRole }
+import ./market { Code }
 
 // ## Callers
 
@@ -49,6 +52,27 @@ pub fn sign_in(request: http.SignInRequest, admin_token: keys.Key) -> auth.SignI
 
 pub fn account_id(caller: SignedIn<Text>) -> Int {
   caller.id.to_int() else panic("sign_in gives each caller their account's id")
+}
+
+// Someone who may see the lots of the grower in the path: that grower, or the auction's staff.
+pub check GrowerView { grower: Code }
+
+pub data OfGrower { grower: Code }
+
+pub GrowerView is verbs.Caller<Text> {
+  checks = ["own grower or staff"]
+
+  // A rival gets the same 404 as for a grower that doesn't exist.
+  fn admit(take by: SignedIn<Text>, given: OfGrower, edit tx: Tx) -> GrowerView {
+    grower = if by.role >= analyst_rank {
+      tx.one<Code>("select code from {Growers.rows()} where code = {given.grower}")
+    } else {
+      account = Accounts.readable(by.owner())
+      tx.one<Code?>("select grower from {account} where grower = {given.grower}") else none
+    }
+
+    GrowerView { grower: error.found(grower) }
+  }
 }
 
 // ## Tables
@@ -99,3 +123,10 @@ Lots is tables.Shared { name = "lot" }
 
 pub fn all_lots(_: Analyst) -> sql.Rows<Lots> { Lots.rows().read_only() }
 pub fn edit_lots(_: Clerk) -> sql.Writable<Lots, sql.Everyone> { Lots.rows() }
+
+pub fn grower_lots(view: GrowerView) -> sql.Rows<Lots> {
+  Lots.rows().where("grower = {view.grower}").read_only()
+}
+
+// This includes the rivals' lots, so package.stet lets only lots.stet call it.
+pub fn lots_for_benchmarks(_: GrowerView) -> sql.Rows<Lots> { Lots.rows().read_only() }

@@ -89,5 +89,6 @@ pub Migrations is db.Schema {
     ),
     db.step("index_lots_by_day", "create index lot_by_day on lot (day)"),
     db.step("index_lots_by_family", "create index lot_by_family on lot (family, day)"),
+    db.step("index_lots_by_grower", "create index lot_by_grower on lot (grower, day, id)"),
   ]
 }

@@ -14,6 +14,7 @@ import ./batches
 import ./catalog
 import ./database
 import ./index
+import ./lots
 import ./totals
 
 fn add_routes(edit router: http.Router<Text>) {
@@ -22,6 +23,7 @@ fn add_routes(edit router: http.Router<Text>) {
   batches.add_routes(edit router)
   totals.add_routes(edit router)
   index.add_routes(edit router)
+  lots.add_routes(edit router)
   router.health("/healthz", () => true)
 }
 

@@ -39,5 +39,8 @@ with server() as admin:
         why = admin.get(f"/families/{FAMILY}/index/2024-W02")
     assert sum(mover["contribution"] for mover in why["movers"]) == weeks[1]["change_percent"]
 
+    with timed("a page of lots"):
+        assert len(admin.get(f"/growers/{GROWER}/lots")["items"]) == 200
+
     with timed("withdrawing"):
         admin.call("DELETE", "/batches/dear")

@@ -1,0 +1,65 @@
+// A grower's lots, each beside its benchmark.
+import format
+import json { Json }
+import sql { Row }
+import server/db { Page, Tx }
+import server/http
+import server/owned
+import server/verbs { Verbs }
+import ./access { GrowerView }
+import ./benchmark { Comparison, Supply }
+import ./market { Code, Day, Sale }
+
+pub fn add_routes(edit router: http.Router<Text>) {
+  router.with(
+    http.Options { cpu: 5s },
+    group => group.query("GET /growers/:grower/lots", list_lots),
+  )
+}
+
+data Filter is http.Query { from: Day? = none, to: Day? = none, variety: Code? = none }
+data Lot is Row { id: Int, batch: Code, sale: Sale }
+
+data ComparedLot { id: Int, batch: Code, sale: format.Flat<Sale>, benchmark: Comparison? }
+ComparedLot is Json { writes_null = true }
+
+fn list_lots(
+  view: GrowerView,
+  edit tx: Tx,
+  filter: Filter,
+  paging: owned.Wanted<200>,
+) -> Page<ComparedLot> {
+  var rows = access.grower_lots(view)
+  if filter.from is some(from) { rows = rows.where("day >= {from}") }
+  if filter.to is some(to) { rows = rows.where("day <= {to}") }
+  if filter.variety is some(variety) { rows = rows.where("variety = {variety}") }
+  page = tx.page<Lot>(rows, "day desc, id desc", paging.page())
+
+  supplies = supplies_beside(view, edit tx, page.items.map(lot => lot.id))
+  equivalents = supplies.group_by(supply => (supply.product, supply.day))
+  items = page.items.map(lot => {
+    same = equivalents.get((lot.sale.product(), lot.sale.day))
+      else panic("a lot is among its own equivalents")
+    ComparedLot {
+      id: lot.id,
+      batch: lot.batch,
+      sale: format.Flat(lot.sale),
+      benchmark: benchmark.compare(lot.sale, same),
+    }
+  })
+
+  Page { items, next: page.next }
+}
+
+// Everyone's sales of these lots' products on their days. Only `benchmark.compare` may be shown
+// them.
+fn supplies_beside(view: GrowerView, edit tx: Tx, ids: [Int]) -> List<Supply> {
+  tx.all<Supply>("""
+    select grower, variety, length_cm, quality, day,
+      sum(stems) as stems, sum(stems * price) as turnover
+    from {access.lots_for_benchmarks(view)}
+    where (variety, day, length_cm, quality) in (
+      select variety, day, length_cm, quality from {access.grower_lots(view)} where id = any({ids}))
+    group by 1, 2, 3, 4, 5
+    """)
+}
