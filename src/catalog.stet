@@ -13,9 +13,13 @@ pub fn add_routes(edit router: http.Router<Text>) {
   router.read("GET /families", list_families)
   router.change("PUT /families/:code", put_family)
   router.read("GET /varieties", list_varieties)
-  router.change("PUT /varieties/:code", put_variety)
   router.read("GET /growers", list_growers)
   router.change("PUT /growers/:code", put_grower)
+
+  // Moving a variety to another family rewrites all of its lots.
+  router.with(http.Options { time_limit: 5m }, group => {
+    group.change("PUT /varieties/:code", put_variety)
+  })
 }
 
 type Paging = owned.Wanted<500>

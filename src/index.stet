@@ -15,7 +15,8 @@ import ./movers { Mover, Unmatched }
 import ./week { Week }
 
 pub fn add_routes(edit router: http.Router<Text>) {
-  router.with(http.Options { cpu: 30s }, group => {
+  // A whole history takes about a second for each million of the family's lots.
+  router.with(http.Options { time_limit: 5m, cpu: 60s }, group => {
     group.query("GET /families/:family/index", show_index)
     group.query("GET /families/:family/index/:week", explain_week)
   })

@@ -1,5 +1,8 @@
 #!/usr/bin/env python3
-"""Sends the largest batch, with the longest codes and the largest numbers."""
+"""Sends the largest batch, with the longest codes and the largest numbers, and the longest
+history."""
+import datetime
+
 from auction import server, timed
 
 MAX_SALES, MAX_STEMS, MAX_PRICE = 10_000, 1_000_000, 1_000
@@ -44,3 +47,14 @@ with server() as admin:
 
     with timed("withdrawing"):
         admin.call("DELETE", "/batches/dear")
+
+    admin.put("/families/old", name="F")
+    admin.put("/varieties/old", name="V", family="old")
+    mondays = [datetime.date(1900, 1, 1) + datetime.timedelta(weeks=week) for week in range(6_500)]
+    admin.put("/batches/history", sales=[
+        {**sales(1, monday.isoformat(), [0.25, 0.75][week % 2])[0], "variety": "old"}
+        for week, monday in enumerate(mondays)
+    ])
+    with timed("an index since 1900"):
+        weeks = admin.get("/families/old/index")["weeks"]
+    assert [week["index"] for week in weeks] == [100, 300] * 3_250
