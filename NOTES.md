@@ -23,3 +23,24 @@ SPEC.md is silent on these. Each has been decided as it says here, and can be ch
 5. No other grower sees my lots.
 6. Stem totals agree exactly at every level.
 7. A batch of sales counts whole and once, or not at all, however often it's sent.
+
+## Other rules that a user would notice
+- No week is final. A late batch, a withdrawal or moving a variety to another family revises the
+  index, the totals and the benchmarks at once, and the current week is shown as far as it has gone.
+- The index is 100 in the family's first week with sales, or the first from `base` on. That week is
+  compared with none. Its own page of movers doesn't depend on `base`.
+- A week in which the family sold nothing isn't listed, and its page of movers is a 404.
+- If no product matches, the index stays level and `change_percent` is null.
+- An index of over about 900 trillion is shown as null, and the chain goes on.
+- Published figures have four places, and no later week is worked out from a rounded one. A
+  contribution may be off by one in its last place, so that they add up.
+- A rival is a grower, however many lots or accounts they have. The benchmark is weighted by stems,
+  and doesn't say how many rivals there were or how much they sold.
+- Asking for a rival's lots gets the same 404 as for a grower that doesn't exist.
+- Lots that are alike in every field all count, in one batch or in several.
+- A reference is used once. The same sales in the same order get the first reply. Other sales get 409
+  `reference_taken`, and any get 409 `withdrawn` after a withdrawal. To correct a batch, withdraw it
+  and load it under a new reference.
+- A sale's grower and variety have to be in the catalog, and its day from 1900 to tomorrow in UTC. It
+  has 1 to 1,000,000 stems of 1 to 1,000 cm, at 0.001 to 1,000 euros each.
+- Families, varieties, growers and accounts are never deleted.
