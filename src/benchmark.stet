@@ -81,7 +81,7 @@ fn are_enough(rivals: [Supply]) -> Bool {
 
   var growers = List<Code>()
   for at, rival in rivals {
-    invariant growers.all_distinct(grower => grower)
+    invariant growers.size < min_rivals and growers.all_distinct(grower => grower)
     invariant every grower in growers {
       any each in rivals { each.grower == grower }
     }
@@ -89,13 +89,13 @@ fn are_enough(rivals: [Supply]) -> Bool {
     invariant every each in rivals[..at] { growers.has(each.grower) }
 
     growers.push_unique(rival.grower)
+    if growers.size == min_rivals {
+      prove growers[0] != growers[1] and growers[0] != growers[2] and growers[1] != growers[2]
+      return true
+    }
   }
 
-  prove if growers.size >= 3 {
-    growers[0] != growers[1] and growers[0] != growers[2] and growers[1] != growers[2]
-  }
-
-  growers.size >= min_rivals
+  false
 }
 
 // Negative for a discount.

@@ -1,6 +1,6 @@
 #!/usr/bin/env python3
-"""Sends the largest batch, with the longest codes and the largest numbers, and the longest
-history."""
+"""Sends the largest batch, with the longest codes and the largest numbers, the longest
+history, and a crowd of rivals."""
 import datetime
 
 from auction import server, timed
@@ -58,3 +58,12 @@ with server() as admin:
     with timed("an index since 1900"):
         weeks = admin.get("/families/old/index")["weeks"]
     assert [week["index"] for week in weeks] == [100, 300] * 3_250
+
+    growers = [f"grower-{number}" for number in range(3_000)]
+    for grower in growers:
+        admin.put(f"/growers/{grower}", name="G")
+    lot = sales(1, "2024-02-05", 0.5)[0]
+    admin.put("/batches/crowd", sales=[{**lot, "grower": each} for each in growers + [GROWER] * 200])
+    with timed("a page of lots with 3,000 rivals"):
+        lots = admin.get(f"/growers/{GROWER}/lots?variety={VARIETY}")["items"]
+    assert [each["benchmark"]["premium_percent"] for each in lots] == [0] * 200
