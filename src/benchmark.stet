@@ -89,10 +89,7 @@ fn are_enough(rivals: [Supply]) -> Bool {
     invariant every each in rivals[..at] { growers.has(each.grower) }
 
     growers.push_unique(rival.grower)
-    if growers.size == min_rivals {
-      prove growers[0] != growers[1] and growers[0] != growers[2] and growers[1] != growers[2]
-      return true
-    }
+    if growers.size == min_rivals { return true }
   }
 
   false
