@@ -20,7 +20,7 @@ SPEC.md is silent on these. Each has been decided as it says here, and can be ch
 2. A change of mix alone never moves the index.
 3. The products that moved the index add up to exactly its change.
 4. My own lots are never in my benchmark, and it's withheld when fewer than three rivals sold.
-5. No other grower sees my lots.
+5. No other grower sees my lots, or any trace of them beyond a benchmark that's shown.
 6. Stem totals agree exactly at every level.
 7. A batch of sales counts whole and once, or not at all, however often it's sent.
 
@@ -37,6 +37,8 @@ SPEC.md is silent on these. Each has been decided as it says here, and can be ch
 - A rival is a grower, however many lots or accounts they have. The benchmark is weighted by stems,
   and doesn't say how many rivals there were or how much they sold.
 - Asking for a rival's lots gets the same 404 as for a grower that doesn't exist.
+- A lot's `id` is its batch, its grower and its number among that grower's lots in the batch, as in
+  `monday/ann/2`. It never changes. Within a day, the lot that was loaded last is listed first.
 - Lots that are alike in every field all count, in one batch or in several.
 - A reference is used once. The same sales in the same order get the first reply. Other sales get 409
   `reference_taken`, and any get 409 `withdrawn` after a withdrawal. To correct a batch, withdraw it

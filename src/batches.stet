@@ -81,7 +81,7 @@ fn load_batch(clerk: Clerk, edit tx: Tx, reference: Code, new: NewBatch) -> Batc
   batch
 }
 
-data NewLot is Row { batch: Code, family: Code, sale: Sale }
+data NewLot is Row { batch: Code, number: Int, family: Code, sale: Sale }
 data InFamily is Row { code: Code, family: Code }
 
 // Fails at the first sale that isn't in the catalog, or whose day hasn't come.
@@ -100,15 +100,37 @@ fn checked_lots(clerk: Clerk, edit tx: Tx, batch: Code, sales: [Sale]) -> List<N
   // It may already be tomorrow where the auction is.
   last_day = time.date(row.required(tx.one<Moment>("select now()")) + 24h)
 
+  numbers = own_numbers(sales)
   var lots = List<NewLot>()
   for at, sale in sales {
     if not growers.has(sale.grower) { fail bad_sale(at, "grower", "isn't a known grower") }
     family = families.get(sale.variety) else fail bad_sale(at, "variety", "isn't a known variety")
     if sale.day > last_day { fail bad_sale(at, "day", "is in the future") }
-    lots.push(NewLot { batch, family, sale })
+    lots.push(NewLot { batch, number: numbers[at], family, sale })
   }
 
   lots
+}
+
+// Numbers each grower's sales from 1. Growers see these, so they mustn't count anyone else's.
+fn own_numbers(sales: [Sale]) -> List<Int> {
+  claim result.size == sales.size
+  claim every at, sale in sales {
+    result[at] == 1 + sales[..at].count(earlier => earlier.grower == sale.grower)
+  }
+
+  var counts = Map<Code, Int>(), numbers = List<Int>()
+  for at, sale in sales {
+    invariant every grower: Code {
+      (counts.get(grower) else 0) == sales[..at].count(earlier => earlier.grower == grower)
+    }
+
+    number = 1 + (counts.get(sale.grower) else 0)
+    counts[sale.grower] = number
+    numbers.push(number)
+  }
+
+  numbers
 }
 
 fn bad_sale(at: Int, field: Str, reason: error.Sentence) -> error.Error {

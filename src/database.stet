@@ -90,5 +90,21 @@ pub Migrations is db.Schema {
     db.step("index_lots_by_day", "create index lot_by_day on lot (day)"),
     db.step("index_lots_by_family", "create index lot_by_family on lot (family, day)"),
     db.step("index_lots_by_grower", "create index lot_by_grower on lot (grower, day, id)"),
+
+    // `id` counts everyone's lots, so growers get these in its place. An older build would show it.
+    db.step(
+      "number_each_growers_lots",
+      """
+        alter table lot add number integer, add loaded_at timestamptz default now();
+        update lot set number = own.number, loaded_at = own.loaded_at
+        from (
+          select id, loaded.loaded_at, row_number() over (partition by batch, grower order by id) as number
+          from lot join (select reference, loaded_at from batch) loaded on reference = batch) own
+        where own.id = lot.id;
+        alter table lot alter number set not null, alter loaded_at set not null,
+          add unique (batch, grower, number);
+        drop index lot_by_batch
+        """,
+    ).block_rollback(),
   ]
 }

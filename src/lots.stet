@@ -18,9 +18,13 @@ pub fn add_routes(edit router: http.Router<Text>) {
 }
 
 data Filter is http.Query { from: Day? = none, to: Day? = none, variety: Code? = none }
-data Lot is Row { id: Int, batch: Code, sale: Sale }
 
-data ComparedLot { id: Int, batch: Code, sale: format.Flat<Sale>, benchmark: Comparison? }
+// The row's `id` is never shown, since its gaps would count the rivals' lots.
+data Lot is Row { id: Int, batch: Code, number: Int, loaded_at: Moment, sale: Sale }
+
+fn Lot.public_id(self) -> Text { "{@batch}/{@sale.grower}/{@number}" }
+
+data ComparedLot { id: Text, batch: Code, sale: format.Flat<Sale>, benchmark: Comparison? }
 ComparedLot is Json { writes_null = true }
 
 fn list_lots(
@@ -33,7 +37,9 @@ fn list_lots(
   if filter.from is some(from) { rows = rows.where("day >= {from}") }
   if filter.to is some(to) { rows = rows.where("day <= {to}") }
   if filter.variety is some(variety) { rows = rows.where("variety = {variety}") }
-  page = tx.page<Lot>(rows, "day desc, id desc", paging.page())
+
+  // The cursor shows these keys, so none of them may depend on a rival's lots.
+  page = tx.page<Lot>(rows, "day desc, loaded_at desc, batch desc, number desc", paging.page())
 
   supplies = supplies_beside(view, edit tx, page.items.map(lot => lot.id))
   equivalents = supplies.group_by(supply => (supply.product, supply.day))
@@ -41,7 +47,7 @@ fn list_lots(
     same = equivalents.get((lot.sale.product(), lot.sale.day))
       else panic("a lot is among its own equivalents")
     ComparedLot {
-      id: lot.id,
+      id: lot.public_id(),
       batch: lot.batch,
       sale: format.Flat(lot.sale),
       benchmark: benchmark.compare(lot.sale, same),

@@ -1,6 +1,9 @@
 import keys
-import server/scenarios { anonymous }
+import server/scenarios { Reply, anonymous }
+import server/test_db
 import server/two_worlds
+import ./database
+import ./main
 import ./scene { load, open_auction, sale, send, sign_up, sign_up_grower, with_server }
 
 with scenarios
@@ -48,6 +51,46 @@ test "lots are filtered, and paged from the newest" {
   })
 }
 
+fn ids(page: Reply) -> List<Text> {
+  List.filled_by(page.int_at("items.size"), at => page.text_at("items.{at}.id"))
+}
+
+test "a lot keeps its id, which counts only its grower's lots, and the last loaded comes first" {
+  with_server(() => {
+    clerk = open_auction()
+    load(clerk, "morning", [sale(1, 1), sale(2, 1, grower: "bo"), sale(3, 1)])
+    load(clerk, "afternoon", [sale(4, 1, grower: "bo"), sale(5, 1)])
+    expect ids(clerk.get("/growers/ann/lots"))
+      == ["afternoon/ann/1", "morning/ann/2", "morning/ann/1"]
+
+    // A cursor outlasts the lot that it was made from.
+    next = clerk.get("/growers/ann/lots?limit=1").text_at("next")
+    _ = clerk.delete("/batches/afternoon")
+    expect ids(clerk.get("/growers/ann/lots?after={next}")) == ["morning/ann/2", "morning/ann/1"]
+  })
+}
+
+const unnumbered_lots: Sql = """
+  insert into family values ('rose', 'Roses');
+  insert into variety values ('avalanche', 'Avalanche', 'rose');
+  insert into grower values ('ann', 'Ann'), ('bo', 'Bo');
+  with loaded as (
+    insert into batch (reference, fingerprint, lots, stems, loaded_by, loaded_at)
+    values ('morning', '', 3, 6, 1, '2027-02-01 08:00Z'), ('afternoon', '', 1, 4, 1, '2027-02-01 14:00Z'))
+  insert into lot (batch, grower, stems, family, variety, length_cm, quality, day, price)
+  select *, 'rose', 'avalanche', 50, 'a1', '2027-02-01', 1
+  from (values ('morning', 'ann', 1), ('morning', 'bo', 2), ('morning', 'ann', 3), ('afternoon', 'ann', 4)) sold
+  """
+
+test "lots that were loaded before they had numbers get them, and keep their order" {
+  test_db.run(main.main, database.Migrations.steps[..12], inserts: [unnumbered_lots], () => {
+    load(scene.admin(), "evening", [sale(5, 1)])
+    page = scene.admin().get("/growers/ann/lots")
+    expect ids(page) == ["evening/ann/1", "afternoon/ann/1", "morning/ann/2", "morning/ann/1"]
+    expect page.int_at("items.2.stems") == 3
+  })
+}
+
 test "only the grower and the auction's staff see a grower's lots" {
   with_server(() => {
     load(open_auction(), "monday", [sale(10, 0.45)])
@@ -60,7 +103,18 @@ test "only the grower and the auction's staff see a grower's lots" {
   })
 }
 
-// This tries every route as Ann, including any that are added later.
+// The tests below try every route as Ann, including any that are added later, and these paths too.
+// A short page has a cursor, which anyone can decode.
+const telling_paths: List<Text> = [
+  "/growers/ann/lots",
+  "/growers/ann/lots?limit=1",
+  "/growers/ann/lots?limit=2",
+  "/growers/bo/lots",
+  "/weeks/2027-W05/totals",
+  "/families/rose/index",
+  "/families/rose/index/2027-W06",
+]
+
 test "no route shows a grower any trace of what two rivals sold" {
   set_time_limit(5m)
   two_worlds.run(with_server, worlds => {
@@ -72,12 +126,27 @@ test "no route shows a grower any trace of what two rivals sold" {
       outsiders: [ann, anonymous()],
       () => send(clerk, "secret", rivals),
     )
-    worlds.also_get([
-      "/growers/ann/lots",
-      "/growers/bo/lots",
-      "/weeks/2027-W05/totals",
-      "/families/rose/index",
-      "/families/rose/index/2027-W06",
-    ])
+    worlds.also_get(telling_paths)
+  })
+}
+
+test "nor do the ids or cursors of her lots that were loaded among and after theirs" {
+  set_time_limit(5m)
+  two_worlds.run(with_server, worlds => {
+    (clerk, ann) = (open_auction(), sign_up_grower("ann"))
+    (first, last) = (sale(10, 0.45), sale(20, 0.5))
+    _ = worlds.secretly_either(
+      owner: clerk,
+      outsiders: [ann, anonymous()],
+      () => send(clerk, "mixed", [
+        first,
+        sale(100, 0.3, grower: "bo"),
+        sale(100, 0.4, grower: "cas"),
+        last,
+      ]),
+      () => send(clerk, "mixed", [first, last]),
+    )
+    load(clerk, "later", [sale(30, 0.55)])
+    worlds.also_get(telling_paths)
   })
 }
