@@ -3,6 +3,7 @@ import json { Json }
 import sql { Row }
 import time { Date }
 import ./market { Code, MeanPrice, Percent, Price, Product, Sale, Sold }
+import ./rounding { is_half_even, is_half_up }
 
 const min_rivals = 3
 
@@ -36,9 +37,20 @@ spec fn has_three_rivals(lot: Sale, supplies: [Supply]) -> Bool {
   }
 }
 
-// Whether `rounded` is a nearest whole number to `numerator / denominator`.
-spec fn is_nearest(rounded: Int, numerator: Int, denominator: Int) -> Bool {
-  -denominator <= 2 * (rounded * denominator - numerator) <= denominator
+spec fn rival_stems(lot: Sale, supplies: [Supply]) -> Int {
+  supplies.filter(other => competes(other, lot)).sum(other => other.sold.stems)
+}
+
+spec fn rival_turnover(lot: Sale, supplies: [Supply]) -> Int {
+  supplies.filter(other => competes(other, lot)).sum(other => other.sold.turnover.units)
+}
+
+// The lot's `price` and the rivals' `turnover` are in thousandths of a euro.
+spec fn is_right(shown: Comparison, price: Int, stems: Int, turnover: Int) -> Bool {
+  stems >= 1
+    and turnover >= 1
+    and is_half_up(shown.price.units, 10 * turnover, stems)
+    and is_half_even(shown.premium_percent.units, 1_000_000 * (price * stems - turnover), turnover)
 }
 
 // None if the benchmark is withheld.
@@ -47,15 +59,7 @@ pub fn compare(lot: Sale, supplies: [Supply]) -> Comparison? {
 
   // The figures come from the rivals' equivalent lots alone, and are right to their last digit.
   claim if result is some(shown) {
-    stems = supplies.filter(other => competes(other, lot)).sum(other => other.sold.stems)
-    turnover =
-      supplies.filter(other => competes(other, lot)).sum(other => other.sold.turnover.units)
-    is_nearest(shown.price.units, 10 * turnover, stems)
-      and is_nearest(
-        shown.premium_percent.units,
-        1_000_000 * (lot.price.units * stems - turnover),
-        turnover,
-      )
+    is_right(shown, lot.price.units, rival_stems(lot, supplies), rival_turnover(lot, supplies))
   }
 
   product = lot.product()
@@ -67,6 +71,60 @@ pub fn compare(lot: Sale, supplies: [Supply]) -> Comparison? {
 
   sold = market.total(rivals.map(rival => rival.sold)) else panic("there are rivals")
   Comparison { price: sold.mean_price(), premium_percent: premium(lot.price, sold) }
+}
+
+// Two markets look the same to a grower if both have too few rivals, or if both have enough and
+// their mean price is the same. So nothing else about the rivals can be read from a benchmark.
+pub proof fn shows_only_the_mean_price(lot: Sale, a: [Supply], b: [Supply]) {
+  require has_three_rivals(lot, a) == has_three_rivals(lot, b)
+  require if has_three_rivals(lot, a) {
+    rival_turnover(lot, a) * rival_stems(lot, b) == rival_turnover(lot, b) * rival_stems(lot, a)
+  }
+
+  claim if compare(lot, a) returns in_a and compare(lot, b) returns in_b { in_a == in_b }
+
+  if compare(lot, a) returns in_a and compare(lot, b) returns in_b {
+    prove (in_a is none) == (in_b is none)
+    if in_a is some(x) and in_b is some(y) {
+      (stems_a, stems_b) = (rival_stems(lot, a), rival_stems(lot, b))
+      (turnover_a, turnover_b) = (rival_turnover(lot, a), rival_turnover(lot, b))
+      same_mean_same_figures(lot.price.units, x, stems_a, turnover_a, y, stems_b, turnover_b)
+    }
+
+    prove in_a == in_b
+  }
+}
+
+proof fn same_mean_same_figures(
+  price: Int,
+  x: Comparison,
+  stems_x: Int,
+  turnover_x: Int,
+  y: Comparison,
+  stems_y: Int,
+  turnover_y: Int,
+) {
+  require is_right(x, price, stems_x, turnover_x), is_right(y, price, stems_y, turnover_y)
+  require turnover_x * stems_y == turnover_y * stems_x
+
+  claim x == y
+
+  rounding.equal_ratios_round_alike(
+    x.price.units,
+    10 * turnover_x,
+    stems_x,
+    y.price.units,
+    10 * turnover_y,
+    stems_y,
+  )
+  rounding.equal_ratios_round_alike(
+    x.premium_percent.units,
+    1_000_000 * (price * stems_x - turnover_x),
+    turnover_x,
+    y.premium_percent.units,
+    1_000_000 * (price * stems_y - turnover_y),
+    turnover_y,
+  )
 }
 
 // A grower counts once, however many of the supplies are theirs.
@@ -97,6 +155,12 @@ fn are_enough(rivals: [Supply]) -> Bool {
 
 // Negative for a discount.
 fn premium(price: Price, rivals: Sold) -> Percent {
+  claim is_half_even(
+    result.units,
+    1_000_000 * (price.units * rivals.stems - rivals.turnover.units),
+    rivals.turnover.units,
+  )
+
   ratio = (price.units * 1_000_000).mul_div(rivals.stems, rivals.turnover.units, :half_even)
     else panic("no price is more than a million times another")
   Percent.units(ratio) - 100

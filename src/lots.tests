@@ -99,6 +99,7 @@ test "only the grower and the auction's staff see a grower's lots" {
     expect analyst.get("/growers/nobody/lots").status() == 404
     expect bo.get("/growers/bo/lots").int_at("items.size") == 0
     expect bo.get("/growers/ann/lots").status() == 404
+    expect bo.get("/growers/ann/lots").body == bo.get("/growers/nobody/lots").body
     expect anonymous().get("/growers/ann/lots").status() == 401
   })
 }
@@ -147,6 +148,34 @@ test "nor do the ids or cursors of her lots that were loaded among and after the
       () => send(clerk, "mixed", [first, last]),
     )
     load(clerk, "later", [sale(30, 0.55)])
+    worlds.also_get(telling_paths)
+  })
+}
+
+// Both markets average 0.50 a stem. They differ in rivals, lots, stems, turnover and spread.
+test "a benchmark that's shown doesn't tell how many rivals there were, or how much they sold" {
+  set_time_limit(5m)
+  few = [
+    sale(100, 0.3, grower: "bo"),
+    sale(100, 0.4, grower: "cas"),
+    sale(200, 0.65, grower: "dirk"),
+  ]
+  many = [
+    sale(7_000, 0.49, grower: "bo"),
+    sale(3_000, 0.5, grower: "cas"),
+    sale(11, 0.5, grower: "dirk"),
+    sale(500, 0.54, grower: "eva"),
+    sale(500, 0.6, grower: "eva"),
+  ]
+  two_worlds.run(with_server, worlds => {
+    (clerk, ann) = (open_auction(), sign_up_grower("ann"))
+    _ = worlds.secretly_either(
+      owner: clerk,
+      outsiders: [ann],
+      () => send(clerk, "mixed", [sale(10, 0.45)] + few + [sale(20, 0.6)]),
+      () => send(clerk, "mixed", many + [sale(10, 0.45), sale(20, 0.6)]),
+    )
+    expect ann.get("/growers/ann/lots").json_at("items.0.benchmark.price") == "0.5000"
     worlds.also_get(telling_paths)
   })
 }

@@ -2,6 +2,7 @@
 import json { Json }
 import sql { Row }
 import time { Date }
+import ./rounding
 
 // What a family, a variety, a grower or a batch goes by. There's one spelling of each, so that two
 // sales of the same thing always match.
@@ -60,6 +61,8 @@ pub type MeanPrice = Decimal(4)
 
 // Euros for each stem. This is for showing, and nothing is worked out from it.
 pub fn Sold.mean_price(self) -> MeanPrice {
+  claim rounding.is_half_up(result.units, 10 * @turnover.units, @stems)
+
   MeanPrice.from_ratio(@turnover.units, 1_000 * @stems, :half_up)
     else panic("a mean of prices is a price")
 }
