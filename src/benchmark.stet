@@ -2,6 +2,7 @@
 import json { Json }
 import sql { Row }
 import time { Date }
+import ./list_lemmas
 import ./market { Code, MeanPrice, Percent, Price, Product, Sale, Sold }
 import ./rounding { is_half_even, is_half_up }
 
@@ -53,14 +54,18 @@ spec fn is_right(shown: Comparison, price: Int, stems: Int, turnover: Int) -> Bo
     and is_half_even(shown.premium_percent.units, 1_000_000 * (price * stems - turnover), turnover)
 }
 
+// It's shown exactly when there are three rivals. Its figures come from their equivalent lots
+// alone, and are right to their last digit.
+pub spec fn is_benchmark(benchmark: Comparison?, lot: Sale, supplies: [Supply]) -> Bool {
+  (benchmark is not none) == has_three_rivals(lot, supplies)
+    and if benchmark is some(shown) {
+      is_right(shown, lot.price.units, rival_stems(lot, supplies), rival_turnover(lot, supplies))
+    }
+}
+
 // None if the benchmark is withheld.
 pub fn compare(lot: Sale, supplies: [Supply]) -> Comparison? {
-  claim (result is not none) == has_three_rivals(lot, supplies)
-
-  // The figures come from the rivals' equivalent lots alone, and are right to their last digit.
-  claim if result is some(shown) {
-    is_right(shown, lot.price.units, rival_stems(lot, supplies), rival_turnover(lot, supplies))
-  }
+  claim is_benchmark(result, lot, supplies)
 
   product = lot.product()
   rivals = supplies.filter(
@@ -70,7 +75,27 @@ pub fn compare(lot: Sale, supplies: [Supply]) -> Comparison? {
   if not are_enough(rivals) { return none }
 
   sold = market.total(rivals.map(rival => rival.sold)) else panic("there are rivals")
+  prove sold.stems == rival_stems(lot, supplies)
+    and sold.turnover.units == rival_turnover(lot, supplies)
   Comparison { price: sold.mean_price(), premium_percent: premium(lot.price, sold) }
+}
+
+// So `compare` needn't be given other products or days.
+pub proof fn only_equivalents_count(lot: Sale, supplies: [Supply], same: [Supply]) {
+  require same == supplies.filter(other => (other.product, other.day) == (lot.product(), lot.day))
+
+  claim every benchmark: Comparison? {
+    is_benchmark(benchmark, lot, same) == is_benchmark(benchmark, lot, supplies)
+  }
+
+  list_lemmas.filter_twice(
+    supplies,
+    other => (other.product, other.day) == (lot.product(), lot.day),
+    other => competes(other, lot),
+    other => competes(other, lot),
+  )
+  prove same.filter(other => competes(other, lot)) == supplies.filter(other => competes(other, lot))
+  prove has_three_rivals(lot, same) == has_three_rivals(lot, supplies)
 }
 
 // Two markets look the same to a grower if both have too few rivals, or if both have enough and

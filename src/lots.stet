@@ -42,10 +42,21 @@ fn list_lots(
   page = tx.page<Lot>(rows, "day desc, loaded_at desc, batch desc, number desc", paging.page())
 
   supplies = supplies_beside(view, edit tx, page.items.map(lot => lot.id))
+  Page { items: with_benchmarks(page.items, supplies), next: page.next }
+}
+
+fn with_benchmarks(lots: [Lot], supplies: [Supply]) -> List<ComparedLot> {
+  // Each lot gets its own benchmark, from all of its rivals among the supplies.
+  claim result.map(item => item.sale.value) == lots.map(lot => lot.sale)
+  claim every item in result {
+    benchmark.is_benchmark(item.benchmark, item.sale.value, supplies)
+  }
+
   equivalents = supplies.group_by(supply => (supply.product, supply.day))
-  items = page.items.map(lot => {
+  lots.map(lot => {
     same = equivalents.get((lot.sale.product(), lot.sale.day))
       else panic("a lot is among its own equivalents")
+    proof benchmark.only_equivalents_count(lot.sale, supplies, same)
     ComparedLot {
       id: lot.public_id(),
       batch: lot.batch,
@@ -53,8 +64,6 @@ fn list_lots(
       benchmark: benchmark.compare(lot.sale, same),
     }
   })
-
-  Page { items, next: page.next }
 }
 
 // Everyone's sales of these lots' products on their days. Only `benchmark.compare` may be shown

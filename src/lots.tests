@@ -1,5 +1,5 @@
 import keys
-import server/scenarios { Reply, anonymous }
+import server/scenarios { Reply, TestClient, anonymous }
 import server/test_db
 import server/two_worlds
 import ./database
@@ -49,6 +49,44 @@ test "lots are filtered, and paged from the newest" {
       expect found.int_at("items.size") == 1 and found.int_at("items.0.stems") == 2
     }
   })
+}
+
+test "a lot has the same benchmark on any page and under any filter, and never her own lots in it" {
+  with_server(() => {
+    (clerk, ann) = (open_auction(), sign_up_grower("ann"))
+    markets: List<(Str, market.Code, market.Price)> = [
+      ("2027-02-01", "avalanche", 0.8),
+      ("2027-02-02", "naomi", 0.5),
+      ("2027-02-03", "avalanche", 0.25),
+    ]
+    for (on, variety, price) in markets {
+      rivals: List<market.Code> = ["bo", "cas", "dirk"]
+      load(clerk, "rivals-{on}", rivals.map(grower => sale(10, price, on, grower, variety)))
+      load(clerk, "own-{on}", [sale(900, 2, on, "ann", variety), sale(10, 1, on, "ann", variety)])
+    }
+
+    load(clerk, "thin", [
+      sale(10, 1, on: "2027-02-02"),
+      sale(10, 9, on: "2027-02-02", grower: "bo"),
+    ])
+    (monday, tuesday, wednesday) = ("25.0000 150.0000", "100.0000 300.0000", "300.0000 700.0000")
+    for limit in [1, 2, 3, 200] {
+      expect premiums(ann, "limit={limit}") == "{wednesday} withheld {tuesday} {monday}"
+      expect premiums(ann, "limit={limit}&variety=naomi") == tuesday
+      expect premiums(ann, "limit={limit}&from=2027-02-03") == wednesday
+      expect premiums(ann, "limit={limit}&to=2027-02-02&variety=avalanche") == "withheld {monday}"
+    }
+  })
+}
+
+// The premium of each of Ann's lots, through all of the pages.
+fn premiums(ann: TestClient, query: Str) -> Text {
+  scene.all_pages(ann, "/growers/ann/lots?{query}")
+    .flat_map(page => List.filled_by(page.int_at("items.size"), at => {
+      if page.json_at("items.{at}.benchmark") == "null" { return "withheld" }
+      page.json_at("items.{at}.benchmark.premium_percent")
+    }))
+    .join(" ")
 }
 
 fn ids(page: Reply) -> List<Text> {

@@ -80,3 +80,13 @@ pub fn send(clerk: TestClient, reference: Str, sales: [Sale]) -> Reply {
 pub fn load(clerk: TestClient, reference: Str, sales: [Sale]) {
   expect send(clerk, reference, sales).status() == 200
 }
+
+// Follows a list's cursors to its end. `path` has to have a query.
+pub fn all_pages(client: TestClient, path: Str) -> List<Reply> {
+  var pages: List<Reply> = [client.get(path)]
+  while json.parse(pages[pages.size - 1].body).at("next").opt_text() is some(next) {
+    pages.push(client.get("{path}&after={next}"))
+  }
+
+  pages
+}
