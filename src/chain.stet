@@ -3,6 +3,7 @@
 import json { Json }
 import ./link { Link, WeekSales, only_mix_changed }
 import ./market { MeanPrice, Percent }
+import ./rounding
 import ./week { Week }
 
 pub type Level = Decimal(4)
@@ -35,9 +36,30 @@ pub fn Chain.add(edit self, week: Week, take sales: WeekSales) -> Point {
 
   claim @log_level == old @log_level + Link.between(old @last_sales, old sales).log_change
   claim identical(@last_sales, old sales) and result.index == level(@log_level)
+  claim result.week == week and result.compared_with == old @last_week and @last_week == week
 
-  // A change of mix alone never moves the index.
-  claim if only_mix_changed(old @last_sales, old sales) { result.index == level(old @log_level) }
+  // The change and the counts that are reported are those of the link that moved the index.
+  claim {
+    step = Link.between(old @last_sales, old sales)
+    result.change_percent == step.change_percent()
+      and result.matched_products == step.terms.size
+      and result.matched_stems == step.terms.sum(term => term.matched.after.stems)
+  }
+
+  claim {
+    turnover = (old sales).values().sum(sold => sold.turnover.units)
+    result.stems == (old sales).values().sum(sold => sold.stems)
+      and rounding.is_half_up(result.average_price.units, 10 * turnover, result.stems)
+  }
+
+  // A change of mix alone never moves the index, and is never reported as a change.
+  claim if only_mix_changed(old @last_sales, old sales) {
+    result.index == level(old @log_level) and (result.change_percent else 0) == 0
+  }
+
+  // A change is reported exactly when some product was sold in both weeks.
+  claim (result.change_percent is not none)
+    == any product, _ in old @last_sales { (old sales).has(product) }
 
   step = Link.between(@last_sales, sales)
   sold = market.total(sales.values()) else panic("the week has sales")

@@ -31,6 +31,7 @@ test "longer roses raise the average price, and only dearer roses raise the inde
     expect column(roses, "change_percent") == "null 0.0000 10.0000"
     expect column(roses, "stems") == "1000 1000 100"
     expect column(roses, "matched_stems") == "0 900 100"
+    expect column(roses, "matched_products") == "0 2 2"
   })
 }
 
@@ -48,6 +49,7 @@ test "a closed week loses no change, and a week with no match carries the level"
     expect column(roses, "compared_with") == `null "2026-W52" "2027-W01" "2027-W02"`
     expect column(roses, "index") == "100.0000 120.0000 120.0000 60.0000"
     expect column(roses, "change_percent") == "null 20.0000 null -50.0000"
+    expect column(roses, "matched_products") == "0 1 0 1"
 
     rebased = clerk.get("/families/rose/index?base=2026-W53")
     expect column(rebased, "index") == "100.0000 100.0000 50.0000"
@@ -64,6 +66,32 @@ test "a late batch revises the index, and withdrawing it undoes that" {
     expect column(clerk.get("/families/rose/index"), "index") == "100.0000 50.0000"
     _ = clerk.delete("/batches/late")
     expect clerk.get("/families/rose/index").body == before
+  })
+}
+
+test "a variety that's moved leaves one family's index and joins the other's, for all of its history" {
+  with_server(() => {
+    clerk = open_auction()
+    load(clerk, "february", [
+      sale(100, 0.5),
+      sale(100, 0.5, on: "2027-02-08"),
+      sale(100, 0.5, variety: "naomi"),
+      sale(25, 2, on: "2027-02-08", variety: "naomi"),
+      sale(25, 3, on: "2027-02-15", variety: "naomi"),
+    ])
+    before = clerk.get("/families/rose/index")
+    expect column(before, "index") == "100.0000 200.0000 300.0000"
+
+    expect clerk.put("/varieties/naomi", `{"name":"Naomi","family":"tulip"}`).status() == 204
+    expect column(clerk.get("/families/rose/index"), "index") == "100.0000 100.0000"
+    expect column(clerk.get("/families/tulip/index"), "index") == "100.0000 400.0000 600.0000"
+    expect clerk.get("/families/rose/index/2027-W06").int_at("movers.size") == 1
+    expect clerk.get("/families/rose/index/2027-W07").status() == 404
+    expect clerk.get("/families/tulip/index/2027-W06").text_at("movers.0.variety") == "naomi"
+
+    expect clerk.put("/varieties/naomi", `{"name":"Naomi","family":"rose"}`).status() == 204
+    expect clerk.get("/families/rose/index").body == before.body
+    expect clerk.get("/families/tulip/index").int_at("weeks.size") == 0
   })
 }
 

@@ -107,6 +107,9 @@ fn log_price_change(matched: Match) -> Int {
 
 // The week's change, or none if there was nothing to compare.
 pub fn Link.change_percent(self) -> Percent? {
+  claim (result is none) == @terms.is_empty()
+  claim if @log_change == 0 { (result else 0) == 0 }
+
   if @terms.is_empty() { none } else { @in_percent(@log_change) }
 }
 
