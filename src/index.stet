@@ -1,6 +1,7 @@
 // The routes for a family's index. It's worked out from the lots at each request, so a late batch
 // or a withdrawn one shows at once, and there's no second copy to fall out of step.
 import error
+import format
 import json { Json }
 import sql { Row }
 import time { Date }
@@ -9,9 +10,9 @@ import server/http
 import server/verbs { Verbs }
 import ./access { Analyst, Lots }
 import ./chain { Chain, Point }
-import ./link { Link, WeekSales }
-import ./market { Code, Day, Percent, Product, Sold }
-import ./movers { Mover, Unmatched }
+import ./link { WeekSales }
+import ./market { Code, Day, Product, Sold }
+import ./movers { Breakdown }
 import ./week { Week }
 
 pub fn add_routes(edit router: http.Router<Text>) {
@@ -48,10 +49,7 @@ data Explanation {
   family: Code,
   week: Week,
   compared_with: Week?,
-  change_percent: Percent?,
-  movers: List<Mover>,
-  entered: List<Unmatched>,
-  left: List<Unmatched>,
+  breakdown: format.Flat<Breakdown>,
 }
 
 Explanation is Json { writes_null = true }
@@ -68,16 +66,11 @@ fn explain_week(analyst: Analyst, edit tx: Tx, family: Code, week: Week) -> Expl
     WeekSales()
   }
 
-  step = Link.between(before, after)
-
   Explanation {
     family,
     week,
     compared_with,
-    change_percent: step.change_percent(),
-    movers: movers.ranked(step),
-    entered: movers.unmatched(after, before),
-    left: movers.unmatched(before, after),
+    breakdown: format.Flat(movers.break_down(before, after)),
   }
 }
 
