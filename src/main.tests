@@ -40,8 +40,9 @@ fn random_sale(edit rng: random.Rng) -> Sale {
   )
 }
 
-fn family_of(lot: Sale) -> Str {
-  if lot.variety == "strong-gold" { "tulip" } else { "rose" }
+// `tulips` is the varieties that are in that family now.
+fn family_of(lot: Sale, tulips: [Text]) -> Str {
+  if tulips.has(lot.variety) { "tulip" } else { "rose" }
 }
 
 fn grade(lot: Sale) -> Text {
@@ -58,15 +59,17 @@ fn stems(lots: [Sale]) -> Int { lots.sum(lot => Int(lot.stems)) }
 fn turnover(lots: [Sale]) -> F64 { lots.sum(lot => F64(lot.price) * F64(lot.stems)) }
 fn mean_price(lots: [Sale]) -> F64 { turnover(lots) / F64(stems(lots)) }
 
-// What each matched grade multiplies the index by.
-fn factors(before: [Sale], after: [Sale]) -> Map<Text, F64> {
+// A matched grade's weight, and what it multiplies the index by.
+data Effect { weight: F64, factor: F64 }
+
+fn effects(before: [Sale], after: [Sale]) -> Map<Text, Effect> {
   still_sold = before.filter(lot => not of_grade(after, grade(lot)).is_empty())
   sold_again = after.filter(lot => not of_grade(before, grade(lot)).is_empty())
   Map.of(still_sold, lot => {
     (earlier, later) = (of_grade(before, grade(lot)), of_grade(after, grade(lot)))
     weight =
       (turnover(earlier) / turnover(still_sold) + turnover(later) / turnover(sold_again)) / 2.0
-    (grade(lot), (mean_price(later) / mean_price(earlier)).pow(weight))
+    (grade(lot), Effect { weight, factor: (mean_price(later) / mean_price(earlier)).pow(weight) })
   })
 }
 
@@ -79,40 +82,66 @@ fn grade_at(reply: Reply, path: Str) -> Text {
   "{reply.text_at("{path}.variety")} {reply.int_at("{path}.length_cm")} {reply.text_at("{path}.quality")}"
 }
 
+// `lots` are the family's.
 fn check_index(clerk: TestClient, family: Str, lots: [Sale]) {
   series = clerk.get("/families/{family}/index")
-  var level = 100.0, before = List<Sale>(), listed = 0
+  var level = 100.0, before = List<Sale>(), listed = 0, last_week = "null"
   for (week, monday, sunday) in weeks {
-    after = between(lots, monday, sunday).filter(lot => family_of(lot) == family)
+    after = between(lots, monday, sunday)
+    why = clerk.get("/families/{family}/index/{week}")
+    expect why.status() == if after.is_empty() { 404 } else { 200 }
     if after.is_empty() { continue }
 
-    matched = factors(before, after)
+    matched = effects(before, after)
     var ratio = 1.0
-    for _, factor in matched { ratio *= factor }
+    for _, effect in matched { ratio *= effect.factor }
     level *= ratio
-    expect series.text_at("weeks.{listed}.week") == week
-    expect shows(series, "weeks.{listed}.index", level)
-    expect series.int_at("weeks.{listed}.stems") == stems(after)
+    point = "weeks.{listed}"
+    expect series.text_at("{point}.week") == week
+    expect series.json_at("{point}.compared_with") == last_week
+    expect shows(series, "{point}.index", level)
+    expect shows(series, "{point}.average_price", mean_price(after))
+    expect series.int_at("{point}.stems") == stems(after)
+    expect series.int_at("{point}.matched_products") == matched.size
 
-    why = clerk.get("/families/{family}/index/{week}")
-    expect why.json_at("change_percent") == series.json_at("weeks.{listed}.change_percent")
+    expect why.json_at("compared_with") == last_week
+    expect why.json_at("change_percent") == series.json_at("{point}.change_percent")
+    expect (why.json_at("change_percent") == "null") == matched.is_empty()
     expect matched.is_empty() or shows(why, "change_percent", 100.0 * (ratio - 1.0))
     expect why.int_at("movers.size") == matched.size
     stretch = if (ratio - 1.0).abs() < 1e-9 { 1.0 } else { (ratio - 1.0) / ratio.ln() }
     for at in 0..matched.size {
-      factor =
-        matched.get(grade_at(why, "movers.{at}")) else panic("an unmatched product is a mover")
-      expect shows(why, "movers.{at}.contribution", 100.0 * stretch * factor.ln(), 2.0)
+      name = grade_at(why, "movers.{at}")
+      effect = matched.get(name) else panic("an unmatched product is a mover")
+      expect shows(why, "movers.{at}.contribution", 100.0 * stretch * effect.factor.ln(), 2.0)
+      expect shows(why, "movers.{at}.weight_percent", 100.0 * effect.weight)
+      check_figures(why, "movers.{at}.before", of_grade(before, name))
+      check_figures(why, "movers.{at}.after", of_grade(after, name))
     }
 
-    expect stems_in(why, "movers", "after.stems") == series.int_at("weeks.{listed}.matched_stems")
+    check_unmatched(why, "entered", after.filter(lot => not matched.has(grade(lot))))
+    check_unmatched(why, "left", before.filter(lot => not matched.has(grade(lot))))
+    expect stems_in(why, "movers", "after.stems") == series.int_at("{point}.matched_stems")
     expect stems_in(why, "movers", "after.stems") + stems_in(why, "entered") == stems(after)
     expect stems_in(why, "movers", "before.stems") + stems_in(why, "left") == stems(before)
     before = after
+    last_week = "\"{week}\""
     listed += 1
   }
 
   expect series.int_at("weeks.size") == listed
+}
+
+fn check_figures(reply: Reply, path: Str, lots: [Sale]) {
+  expect reply.int_at("{path}.stems") == stems(lots)
+  expect shows(reply, "{path}.turnover", turnover(lots))
+  expect shows(reply, "{path}.average_price", mean_price(lots))
+}
+
+fn check_unmatched(reply: Reply, list: Str, lots: [Sale]) {
+  names = List.filled_by(reply.int_at("{list}.size"), at => grade_at(reply, "{list}.{at}"))
+  expect names.sorted() == Set.of(lots.map(grade)).keys().sorted()
+  for at, name in names { check_figures(reply, "{list}.{at}", of_grade(lots, name)) }
 }
 
 fn stems_in(reply: Reply, list: Str, field: Str = "stems") -> Int {
@@ -137,8 +166,8 @@ fn check_level(
   }
 }
 
-fn check_totals(totals: Reply, lots: [Sale]) {
-  expect totals.int_at("stems") == stems(lots)
+fn check_totals(totals: Reply, lots: [Sale], tulips: [Text]) {
+  expect totals.int_at("stems") == stems(lots) and shows(totals, "turnover", turnover(lots))
   check_level(
     totals,
     "growers",
@@ -157,7 +186,7 @@ fn check_totals(totals: Reply, lots: [Sale]) {
     totals,
     "families",
     lots,
-    (lot, at) => family_of(lot) == totals.text_at("{at}.family"),
+    (lot, at) => family_of(lot, tulips) == totals.text_at("{at}.family"),
     (family, of_family) => {
       check_level(
         totals,
@@ -178,49 +207,72 @@ fn check_totals(totals: Reply, lots: [Sale]) {
   )
 }
 
-// Returns how many of the grower's lots have a benchmark.
-fn check_benchmarks(clerk: TestClient, grower: Str, lots: [Sale]) -> Int {
-  page = clerk.get("/growers/{grower}/lots")
-  newest_first = lots.filter(lot => lot.grower == grower).sorted_by(lot => lot.day).reversed()
-  expect page.int_at("items.size") == newest_first.size
+// Checks that a query's pages list just the `own` lots, and returns how many have a benchmark.
+fn check_benchmarks(clerk: TestClient, path: Str, own: [Sale], lots: [Sale]) -> Int {
+  var oldest_first = own.sorted_by(lot => lot.day), shown = 0
+  for page in scene.all_pages(clerk, path) {
+    for at in 0..page.int_at("items.size") {
+      lot = oldest_first.pop() else panic("too many lots are listed")
+      expect page.int_at("items.{at}.stems") == lot.stems
+      expect grade_at(page, "items.{at}") == grade(lot)
+        and page.text_at("items.{at}.day") == "{lot.day}"
+      rivals = of_grade(lots, grade(lot))
+        .filter(other => other.day == lot.day and other.grower != lot.grower)
+      if growers.count(name => rivals.any(rival => rival.grower == name)) < 3 {
+        expect page.json_at("items.{at}.benchmark") == "null"
+        continue
+      }
 
-  var shown = 0
-  for at, lot in newest_first {
-    expect page.int_at("items.{at}.stems") == lot.stems
-    rivals =
-      of_grade(lots, grade(lot)).filter(other => other.day == lot.day and other.grower != grower)
-    if growers.count(name => rivals.any(rival => rival.grower == name)) < 3 {
-      expect page.json_at("items.{at}.benchmark") == "null"
-      continue
+      premium = 100.0 * (F64(lot.price) / mean_price(rivals) - 1.0)
+      expect shows(page, "items.{at}.benchmark.price", mean_price(rivals))
+      expect shows(page, "items.{at}.benchmark.premium_percent", premium)
+      shown += 1
     }
-
-    premium = 100.0 * (F64(lot.price) / mean_price(rivals) - 1.0)
-    expect shows(page, "items.{at}.benchmark.price", mean_price(rivals))
-    expect shows(page, "items.{at}.benchmark.premium_percent", premium)
-    shown += 1
   }
 
+  expect oldest_first.is_empty()
   shown
 }
 
-// Loads three batches and withdraws one. Returns how many benchmarks were shown.
+// Loads three batches and withdraws one. A rose may become a tulip after any of them. Returns how
+// many benchmarks were shown.
 fn check_random_market(seed: Int, batch_size: Int) -> Int {
   var rng = random.new(seed), lots = List<Sale>(), shown = 0
+  var tulips: List<Text> = ["strong-gold"]
   clerk = open_auction()
-  withdrawn = rng.below(3)
+  (withdrawn, moved_after) = (rng.below(3), rng.below(6))
   for batch in 0..3 {
     sales = List.filled_by(batch_size, _ => random_sale(edit rng))
     load(clerk, "batch-{batch}", sales)
     if batch != withdrawn { lots.extend(sales) }
+    if batch == moved_after {
+      expect clerk.put("/varieties/naomi", `{"name":"Naomi","family":"tulip"}`).status() == 204
+      tulips.push("naomi")
+    }
   }
 
   expect clerk.delete("/batches/batch-{withdrawn}").status() == 204
-  for family in ["rose", "tulip"] { check_index(clerk, family, lots) }
-  for (week, monday, sunday) in weeks {
-    check_totals(clerk.get("/weeks/{week}/totals"), between(lots, monday, sunday))
+  for family in ["rose", "tulip"] {
+    check_index(clerk, family, lots.filter(lot => family_of(lot, tulips) == family))
   }
 
-  for grower in growers { shown += check_benchmarks(clerk, grower, lots) }
+  for (week, monday, sunday) in weeks {
+    check_totals(clerk.get("/weeks/{week}/totals"), between(lots, monday, sunday), tulips)
+  }
+
+  for grower in growers {
+    own = lots.filter(lot => lot.grower == grower)
+    shown += check_benchmarks(clerk, "/growers/{grower}/lots?limit={3 + rng.below(12)}", own, lots)
+  }
+
+  (_, from, to) = pick(edit rng, weeks)
+  wanted = between(lots, from, to).filter(lot => lot.grower == "ann" and lot.variety == "avalanche")
+  _ = check_benchmarks(
+    clerk,
+    "/growers/ann/lots?limit=2&from={from}&to={to}&variety=avalanche",
+    wanted,
+    lots,
+  )
   shown
 }
 
