@@ -129,3 +129,78 @@ test "the database refuses to let a batch and its lots disagree" {
     }
   })
 }
+
+test "the database refuses to forget a batch, to rewrite it or to undo its withdrawal" {
+  attempt = each(0..6)
+  with_server(() => {
+    clerk = open_auction()
+    load(clerk, "gone", [sale(7, 0.5)])
+    _ = clerk.delete("/batches/gone")
+    load(clerk, "monday", [sale(100, 0.5)])
+    with db.Pool = db.new_pool(), db.Db = test_db.of_scene() {
+      // After each of these, every batch would still agree with its lots.
+      expect db.transaction(tx => match attempt {
+        0 => tx.execute("delete from batch where reference = 'gone'")
+        1 => tx.execute("update batch set reference = 'other' where reference = 'gone'")
+        2 => tx.execute("update batch set fingerprint = ''")
+        3 => tx.execute("update batch set lots = 2 where reference = 'gone'")
+        4 => {
+          tx.execute("update lot set stems = 1")
+          tx.execute("update batch set stems = 1")
+        }
+        else => {
+          tx.execute("update batch set withdrawn_at = null")
+          tx.execute("""
+            insert into lot (batch, number, stems, grower, family, variety, length_cm, quality, day, price)
+            select 'gone', 1, 7, grower, family, variety, length_cm, quality, day, price from lot
+            """)
+        }
+      }) fails error.Error { status: 500, .. }
+    }
+  })
+}
+
+// If this changed, a retry of a batch that an earlier build loaded would be refused.
+test "a batch's fingerprint stays the same from build to build, however its JSON is spelled" {
+  with_server(() => {
+    clerk = open_auction()
+    load(clerk, "monday", [sale(100, 0.5)])
+    expect test_db.rows("select fingerprint from batch")[0][0]
+      == "72fcfa14fb9c464a9bc2efe8f6b1a6dd39dc3886b96382c4a14913f91a33e858"
+
+    respelled = """
+      \{"sales": [\{"price": 0.50, "stems": 100, "day": "2027-02-01", "quality": "A1",
+        "length_cm": 50, "variety": "avalanche", "grower": "ann"}]}
+      """
+    expect clerk.put("/batches/monday", respelled).status() == 200 and stored_stems() == 100
+  })
+}
+
+test "whatever fails, a withdrawal takes all of a batch or none, and a retry finishes it" {
+  with_server(() => {
+    clerk = open_auction()
+    load(clerk, "monday", [sale(100, 0.5), sale(20, 0.7, grower: "bo")])
+    reply = simulate(() => clerk.delete("/batches/monday"))
+    expect stored_stems() == 0 or (stored_stems() == 120 and reply.end is not :status(204))
+    expect clerk.delete("/batches/monday").status() == 204 and stored_stems() == 0
+  })
+}
+
+test "a withdrawal that races a load and its retry leaves the batch whole, or gone for good" {
+  with_server(() => {
+    (clerk, sales) = (open_auction(), [sale(100, 0.5), sale(20, 0.7)])
+    head_start = each(0ms, 5ms, 20ms, 1s)
+    statuses = simulate(only: [], () => tasks.map_index(3, i => {
+      if i < 2 { return send(clerk, "monday", sales).status() }
+      scenarios.wait(head_start)
+      clerk.delete("/batches/monday").status()
+    }))
+
+    if statuses[2] == 404 {
+      expect statuses[..2] == [200, 200] and stored_stems() == 120
+    } else {
+      expect statuses[2] == 204 and statuses[..2].sorted() is [200, 200 | 409]
+      expect send(clerk, "monday", sales).text_at("code") == "withdrawn" and stored_stems() == 0
+    }
+  })
+}

@@ -106,5 +106,17 @@ pub Migrations is db.Schema {
         drop index lot_by_batch
         """,
     ).block_rollback(),
+
+    // A batch's row is all that stops a late retry from counting its sales again.
+    db_rules.on_delete("batch_is_kept", "batch", "false"),
+    db_rules.on_update(
+      "batch_is_final",
+      "batch",
+      """
+        new.reference = old.reference and new.fingerprint = old.fingerprint
+          and new.lots = old.lots and new.stems = old.stems
+          and (old.withdrawn_at is null or new.withdrawn_at is not distinct from old.withdrawn_at)
+        """,
+    ),
   ]
 }

@@ -71,3 +71,20 @@ test "totals agree while clerks load and withdraw" {
     })
   })
 }
+
+test "a variety that's moved while its sales are loaded is counted once, in its new family" {
+  with_server(() => {
+    clerk = open_auction()
+    load(clerk, "early", [sale(1, 1, variety: "naomi")])
+    _ = simulate(only: [], () => tasks.map_index(3, i => match i {
+      0 => load(clerk, "first", [sale(10, 1, variety: "naomi")])
+      1 => expect clerk.put("/varieties/naomi", `{"name":"Naomi","family":"tulip"}`).status() == 204
+      else => load(clerk, "second", [sale(100, 1, variety: "naomi")])
+    }))
+
+    totals = clerk.get("/weeks/2027-W05/totals")
+    expect totals.int_at("families.size") == 1 and totals.text_at("families.0.family") == "tulip"
+    expect totals.int_at("families.0.stems") == 111
+    expect clerk.get("/families/tulip/index").int_at("weeks.0.stems") == 111
+  })
+}
