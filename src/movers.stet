@@ -50,6 +50,7 @@ spec fn lists_unmatched(listed: [Unmatched], sales: WeekSales, other: WeekSales)
 
 pub fn break_down(before: WeekSales, after: WeekSales) -> Breakdown {
   claim result.change_percent == Link.between(before, after).change_percent()
+  claim result.movers == ranked(Link.between(before, after))
   claim result.movers.sum(mover => mover.contribution) == (result.change_percent else 0)
 
   // The movers are the products that were sold in both weeks, once each, with their own figures.
