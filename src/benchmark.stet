@@ -94,7 +94,6 @@ pub proof fn only_equivalents_count(lot: Sale, supplies: [Supply], same: [Supply
     other => competes(other, lot),
     other => competes(other, lot),
   )
-  prove same.filter(other => competes(other, lot)) == supplies.filter(other => competes(other, lot))
   prove has_three_rivals(lot, same) == has_three_rivals(lot, supplies)
 }
 
@@ -109,14 +108,11 @@ pub proof fn shows_only_the_mean_price(lot: Sale, a: [Supply], b: [Supply]) {
   claim if compare(lot, a) returns in_a and compare(lot, b) returns in_b { in_a == in_b }
 
   if compare(lot, a) returns in_a and compare(lot, b) returns in_b {
-    prove (in_a is none) == (in_b is none)
     if in_a is some(x) and in_b is some(y) {
       (stems_a, stems_b) = (rival_stems(lot, a), rival_stems(lot, b))
       (turnover_a, turnover_b) = (rival_turnover(lot, a), rival_turnover(lot, b))
       same_mean_same_figures(lot.price.units, x, stems_a, turnover_a, y, stems_b, turnover_b)
     }
-
-    prove in_a == in_b
   }
 }
 

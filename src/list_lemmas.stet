@@ -14,6 +14,5 @@ pub proof fn filter_twice<T: Exact>(
   if xs.size > 0 {
     (rest, last) = (xs[..xs.size - 1], xs[xs.size - 1..])
     filter_twice(rest, first, second, both)
-    filter_join(rest.filter(first), last.filter(first), second)
   }
 }
