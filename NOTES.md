@@ -14,6 +14,9 @@ SPEC.md is silent on these. Each has been decided as it says here, and can be ch
    one in which it did sell, so that a closed week loses no price change.
 5. **May growers see the index?** No. In a thin market it would give away the price that a withheld
    benchmark hides.
+6. **Should a benchmark be coarser, or wait for the day's last batch?** It does neither, and a grower
+   can infer a little from that. It appears when the third rival's sale is loaded, and moves with
+   each later batch. If the rivals sold very few stems, its digits can hint at how many.
 
 ## Rules that must always hold
 1. Only products that were sold in both weeks affect the link between them.
@@ -39,6 +42,8 @@ SPEC.md is silent on these. Each has been decided as it says here, and can be ch
 - Asking for a rival's lots gets the same 404 as for a grower that doesn't exist.
 - A lot's `id` is its batch, its grower and its number among that grower's lots in the batch, as in
   `monday/ann/2`. It never changes. Within a day, the lot that was loaded last is listed first.
+- Growers see the references of the batches that their lots came in, so a clerk shouldn't put anything
+  private in one.
 - Lots that are alike in every field all count, in one batch or in several.
 - A reference is used once. The same sales in the same order get the first reply. Other sales get 409
   `reference_taken`, and any get 409 `withdrawn` after a withdrawal. To correct a batch, withdraw it
