@@ -1,4 +1,5 @@
 import keys
+import tasks
 import server/scenarios { anonymous }
 import ./scene { sign_up, sign_up_grower, admin, with_server }
 
@@ -37,5 +38,19 @@ test "a token that's ended no longer signs in" {
     expect ann.get("/families").status() == 200
     expect admin().delete("/accounts/2/token").status() == 204
     expect ann.get("/families").status() == 401
+  })
+}
+
+test "an admin whose token is ended can't get another by a request that was left open" {
+  with_server(() => {
+    leaver = sign_up("mallory", :admin).with_slow_body(2s)
+    (reply, _) = tasks.all(
+      () => leaver.post("/accounts/2/token", `{}`),
+      () => {
+        scenarios.wait(500ms)
+        expect admin().delete("/accounts/2/token").status() == 204
+      },
+    )
+    expect reply.status() == 401
   })
 }
