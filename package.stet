@@ -9,3 +9,6 @@ limits src/main.stet
   only src/access may use server/tables
   only src/lots may use src/access.lots_for_benchmarks
   nobody may use db.unchecked
+
+  // These callers don't look at a token again after sign-in. Use those in src/access.stet.
+  nobody may use http.SignedIn.admit, http.Staff.admit, verbs.HasRole.admit

@@ -1,7 +1,8 @@
 import keys
+import tasks
 import server/access_test { Customer }
 import server/scenarios
-import ./scene { load, open_auction, sale, sign_up, sign_up_grower, with_server }
+import ./scene { admin, load, open_auction, sale, sign_up, sign_up_grower, with_server }
 
 with scenarios
 with Keys, keys.KeyChecks = scene.fake_keys()
@@ -56,4 +57,45 @@ test "each route keeps growers apart, and each role within its rights" {
     :shared("GET /families"),
     :shared("GET /varieties"),
   ])
+}
+
+// A request that works for each route, with the least role that may send it.
+const requests: List<(Role, Text, Text, Text)> = [
+  (:grower, "GET", "/families", `{}`),
+  (:grower, "GET", "/varieties", `{}`),
+  (:grower, "GET", "/growers/ann/lots", `{}`),
+  (:analyst, "GET", "/growers", `{}`),
+  (:analyst, "GET", "/growers/bo/lots", `{}`),
+  (:analyst, "GET", "/batches", `{}`),
+  (:analyst, "GET", "/families/rose/index", `{}`),
+  (:analyst, "GET", "/families/rose/index/2027-W05", `{}`),
+  (:analyst, "GET", "/weeks/2027-W05/totals", `{}`),
+  (:clerk, "PUT", "/families/lily", `{"name":"Lilies"}`),
+  (:clerk, "PUT", "/varieties/naomi", `{"name":"Naomi","family":"tulip"}`),
+  (:clerk, "PUT", "/growers/fien", `{"name":"Fien"}`),
+  (:clerk, "PUT", "/batches/tuesday", json.object().put("sales", [sale(1, 1)]).finish()),
+  (:clerk, "DELETE", "/batches/monday", `{}`),
+  (:admin, "GET", "/accounts", `{}`),
+  (:admin, "POST", "/accounts", `{"name":"Spare","role":"admin"}`),
+  (:admin, "POST", "/accounts/2/token", `{}`),
+  (:admin, "DELETE", "/accounts/2/token", `{}`),
+]
+
+test "once a token is ended or replaced, a request that it had left open is refused" {
+  set_time_limit(120s)
+  (action, acted) = each(("DELETE", 204), ("POST", 201))
+  with_server(() => {
+    load(open_auction(), "monday", [sale(10, 0.5)])
+    for at, (role, method, path, body) in requests {
+      caller = if role == :grower { sign_up_grower("ann") } else { sign_up("leaver", role) }
+      (reply, _) = tasks.all(
+        () => caller.with_slow_body(2s).call(method, path, body),
+        () => {
+          scenarios.wait(500ms)
+          expect admin().call(action, "/accounts/{3 + at}/token", "").status() == acted
+        },
+      )
+      expect reply.status() == 401
+    }
+  })
 }
