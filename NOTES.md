@@ -26,6 +26,8 @@ SPEC.md is silent on these. Each has been decided as it says here, and can be ch
 5. No other grower sees my lots, or any trace of them beyond a benchmark that's shown.
 6. Stem totals agree exactly at every level.
 7. A batch of sales counts whole and once, or not at all, however often it's sent.
+8. A token that's ended or replaced starts nothing more, even by a request that was left open. Work
+   that had already reached the database may finish.
 
 ## Other rules that a user would notice
 - No week is final. A late batch, a withdrawal or moving a variety to another family revises the

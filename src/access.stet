@@ -7,10 +7,10 @@ import keys
 import sql { Row }
 import server/auth
 import server/db { Tx }
-import server/http { SignedIn, Staff }
+import server/http { SignedIn }
 import server/row_ids
 import server/tables
-import server/verbs { HasRole }
+import server/verbs
 import ./market { Code }
 
 // ## Callers
@@ -20,38 +20,67 @@ pub type Role = grower | analyst | clerk | admin
 pub Role is Json
 pub Role is Row
 
+const grower_rank = 0
 const analyst_rank = 1
 const clerk_rank = 2
-expect analyst_rank == Int(Role.analyst) and clerk_rank == Int(Role.clerk)
+const admin_rank = 3
+expect grower_rank == Int(Role.grower) and analyst_rank == Int(Role.analyst)
+expect clerk_rank == Int(Role.clerk) and admin_rank == Int(Role.admin)
 
 // Each of these also lets in the roles above it.
-pub type Analyst = HasRole<Text, analyst_rank>
-pub type Clerk = HasRole<Text, clerk_rank>
-pub type Admin = Staff<Text>
+pub type AnyAccount = AtLeast<grower_rank>
+pub type Analyst = AtLeast<analyst_rank>
+pub type Clerk = AtLeast<clerk_rank>
+pub type Admin = AtLeast<admin_rank>
 
 // The first migration adds this account.
-const admin_id: Str = "1"
+const first_admin = 1
+
+// Who signed in, and with which token. ADMIN_TOKEN has no hash, since it isn't stored.
+pub type Bearer { pub readonly account: Int, token_hash: [u8; 32]? }
+
+fn Bearer.account_id(self) -> Text { "{@account}" }
 
 data TokenOwner is Row { id: Int, role: Role }
 
 // The admin's token is a setting. Every other is stored, as its hash.
-pub fn sign_in(request: http.SignInRequest, admin_token: keys.Key) -> auth.SignIn<Text> {
+pub fn sign_in(request: http.SignInRequest, admin_token: keys.Key) -> auth.SignIn<Bearer> {
   proof = auth.verify_key("ADMIN_TOKEN", request.bearer(), admin_token) catch e {
     return auth.key_unavailable(e)
   }
 
   if proof is not none {
-    return auth.by_proof_lookup(proof, _ => :found(copy admin_id, Int(Role.admin)))
+    admin = Bearer { account: first_admin, token_hash: none }
+    return auth.by_proof_lookup_with_id(proof, _ => :found(admin, admin_rank), Bearer.account_id)
   }
 
-  auth.by_hash(request.bearer(), hash => {
-    owner = Accounts.whole().find_by_token<TokenOwner>("token_hash", hash) else return :unknown
-    :found("{owner.id}", Int(owner.role))
-  })
+  auth.by_hash_with_id(request.bearer(), find_bearer, Bearer.account_id)
 }
 
-pub fn account_id(caller: SignedIn<Text>) -> Int {
-  caller.id.to_int() else panic("sign_in gives each caller their account's id")
+fn find_bearer(take hash: [u8; 32]) -> auth.LookupResult<Bearer> {
+  owner = Accounts.whole().find_by_token<TokenOwner>("token_hash", hash) else return :unknown
+  :found(Bearer { account: owner.id, token_hash: hash }, Int(owner.role))
+}
+
+// A client can hold back a request's body after it has signed in. So each kind of caller looks for
+// its token again, in the request's own transaction.
+fn Bearer.check_token(self, edit tx: Tx) {
+  hash = @token_hash else return
+  if tx.one<Int>("select id from {Accounts.rows()} where token_hash = {hash}") is none {
+    fail error.new(401, code: "token_ended")
+  }
+}
+
+pub check AtLeast<rank> { pub readonly bearer: Bearer }
+
+pub AtLeast<rank> is verbs.Caller<Bearer> {
+  checks = ["live token"]
+  role = rank
+
+  fn admit(take by: SignedIn<Bearer>, _given: (), edit tx: Tx) -> AtLeast<rank> {
+    by.id.check_token(edit tx)
+    AtLeast { bearer: by.id }
+  }
 }
 
 // Someone who may see the lots of the grower in the path: that grower, or the auction's staff.
@@ -59,15 +88,16 @@ pub check GrowerView { grower: Code }
 
 pub data OfGrower { grower: Code }
 
-pub GrowerView is verbs.Caller<Text> {
-  checks = ["own grower or staff"]
+pub GrowerView is verbs.Caller<Bearer> {
+  checks = ["live token", "own grower or staff"]
 
   // A rival gets the same 404 as for a grower that doesn't exist.
-  fn admit(take by: SignedIn<Text>, given: OfGrower, edit tx: Tx) -> GrowerView {
+  fn admit(take by: SignedIn<Bearer>, given: OfGrower, edit tx: Tx) -> GrowerView {
+    by.id.check_token(edit tx)
     grower = if by.role >= analyst_rank {
       tx.one<Code>("select code from {Growers.rows()} where code = {given.grower}")
     } else {
-      account = Accounts.readable(by.owner())
+      account = Accounts.rows().where("id = {by.id.account}")
       tx.one<Code?>("select grower from {account} where grower = {given.grower}") else none
     }
 
@@ -78,26 +108,20 @@ pub GrowerView is verbs.Caller<Text> {
 // ## Tables
 
 pub type Accounts {}
+Accounts is tables.Shared { name = "account" }
 
-Accounts is tables.OfMember {
-  name = "account"
-  member_column = "id"
-}
-
-pub fn accounts(admin: Admin) -> sql.Writable<Accounts, sql.Everyone> {
-  Accounts.whole().for_staff(admin)
-}
+pub fn accounts(_: Admin) -> sql.Writable<Accounts, sql.Everyone> { Accounts.rows() }
 
 pub type Families {}
 Families is tables.Shared { name = "family" }
 
-pub fn families(_: SignedIn<Text>) -> sql.Rows<Families> { Families.rows().read_only() }
+pub fn families(_: Bearer) -> sql.Rows<Families> { Families.rows().read_only() }
 pub fn edit_families(_: Clerk) -> sql.Writable<Families, sql.Everyone> { Families.rows() }
 
 pub type Varieties {}
 Varieties is tables.Shared { name = "variety" }
 
-pub fn varieties(_: SignedIn<Text>) -> sql.Rows<Varieties> { Varieties.rows().read_only() }
+pub fn varieties(_: Bearer) -> sql.Rows<Varieties> { Varieties.rows().read_only() }
 pub fn edit_varieties(_: Clerk) -> sql.Writable<Varieties, sql.Everyone> { Varieties.rows() }
 
 pub type Growers {}

@@ -8,11 +8,11 @@ import server/http { Created }
 import server/owned
 import server/row
 import server/verbs { Verbs }
-import ./access { Admin, Role }
+import ./access { Admin, Bearer, Role }
 import ./market { Code, Name }
 
-pub fn add_routes(edit router: http.Router<Text>) {
-  router.read("GET /accounts", list_accounts)
+pub fn add_routes(edit router: http.Router<Bearer>) {
+  router.query("GET /accounts", list_accounts)
   router.change("POST /accounts", add_account)
   router.change("DELETE /accounts/:id/token", end_token)
 
@@ -22,8 +22,8 @@ pub fn add_routes(edit router: http.Router<Text>) {
 
 data Account is Json, Row { id: Int, name: Name, role: Role, grower: Code? }
 
-fn list_accounts(admin: Admin, paging: owned.Wanted<500>) -> Page<Account> {
-  db.page<Account>(access.accounts(admin), "id", paging.page())
+fn list_accounts(admin: Admin, edit tx: Tx, paging: owned.Wanted<500>) -> Page<Account> {
+  tx.page<Account>(access.accounts(admin), "id", paging.page())
 }
 
 // Several people may have accounts for the same grower.

@@ -1,6 +1,7 @@
 import keys
 import tasks
 import server/scenarios { anonymous }
+import server/test_db
 import ./scene { sign_up, sign_up_grower, admin, with_server }
 
 with scenarios
@@ -52,5 +53,20 @@ test "an admin whose token is ended can't get another by a request that was left
       },
     )
     expect reply.status() == 401
+  })
+}
+
+test "an admin who replaces their token just as it's ended is left with none" {
+  with_server(() => {
+    leaver = sign_up("mallory", :admin)
+    (reply, _) = simulate(
+      only: [],
+      () => tasks.all(
+        () => leaver.post("/accounts/2/token", ""),
+        () => expect admin().delete("/accounts/2/token").status() == 204,
+      ),
+    )
+    expect reply.status() is 201 | 401
+    expect test_db.rows("select id from account where token_hash is not null").is_empty()
   })
 }

@@ -12,11 +12,11 @@ import server/owned
 import server/row
 import server/row_ids { Id }
 import server/verbs { Verbs }
-import ./access { Analyst, Batches, Clerk }
+import ./access { Analyst, Batches, Bearer, Clerk }
 import ./market { Code, Sale }
 
-pub fn add_routes(edit router: http.Router<Text>) {
-  router.read("GET /batches", list_batches)
+pub fn add_routes(edit router: http.Router<Bearer>) {
+  router.query("GET /batches", list_batches)
   router.change("DELETE /batches/:reference", withdraw_batch)
 
   // The reference does the job of an idempotency key, and never expires.
@@ -40,15 +40,15 @@ data Batch is Json, Row {
   withdrawn_at: Moment?,
 }
 
-fn list_batches(analyst: Analyst, paging: owned.Wanted<500>) -> Page<Batch> {
-  db.page<Batch>(access.batches(analyst), "loaded_at desc, reference desc", paging.page())
+fn list_batches(analyst: Analyst, edit tx: Tx, paging: owned.Wanted<500>) -> Page<Batch> {
+  tx.page<Batch>(access.batches(analyst), "loaded_at desc, reference desc", paging.page())
 }
 
 // The batch's own row stays, so that a late retry of its load can't bring the sales back.
 fn withdraw_batch(clerk: Clerk, edit tx: Tx, reference: Code) {
   tx.must_change("""
     update {access.edit_batches(clerk)}
-    set withdrawn_by = coalesce(withdrawn_by, {access.account_id(clerk.caller)}),
+    set withdrawn_by = coalesce(withdrawn_by, {clerk.bearer.account}),
       withdrawn_at = coalesce(withdrawn_at, now())
     where reference = {reference}
     """)
@@ -73,7 +73,7 @@ fn load_batch(clerk: Clerk, edit tx: Tx, reference: Code, new: NewBatch) -> Batc
   stems = new.sales.sum(sale => Int(sale.stems))
   batch = row.required(tx.execute_one<Batch>("""
     insert into {batches} (reference, fingerprint, lots, stems, loaded_by)
-    values ({reference}, {fingerprint}, {lots.size}, {stems}, {access.account_id(clerk.caller)})
+    values ({reference}, {fingerprint}, {lots.size}, {stems}, {clerk.bearer.account})
     returning *
     """))
 
@@ -93,7 +93,7 @@ fn checked_lots(clerk: Clerk, edit tx: Tx, batch: Code, sales: [Sale]) -> List<N
 
   named_varieties = Set.of(sales.map(sale => sale.variety)).keys()
   varieties = tx.all<InFamily>(
-    "select code, family from {access.varieties(clerk.caller)} where code = any({named_varieties})"
+    "select code, family from {access.varieties(clerk.bearer)} where code = any({named_varieties})"
   )
   families = Map.of(varieties, variety => (variety.code, variety.family))
 

@@ -3,17 +3,17 @@ import error
 import json { Json }
 import sql { Row }
 import server/db { Page, Tx }
-import server/http { SignedIn }
+import server/http
 import server/owned
 import server/verbs { Verbs }
-import ./access { Analyst, Clerk }
+import ./access { Analyst, AnyAccount, Bearer, Clerk }
 import ./market { Code, Name }
 
-pub fn add_routes(edit router: http.Router<Text>) {
-  router.read("GET /families", list_families)
+pub fn add_routes(edit router: http.Router<Bearer>) {
+  router.query("GET /families", list_families)
   router.change("PUT /families/:code", put_family)
-  router.read("GET /varieties", list_varieties)
-  router.read("GET /growers", list_growers)
+  router.query("GET /varieties", list_varieties)
+  router.query("GET /growers", list_growers)
   router.change("PUT /growers/:code", put_grower)
 
   // Moving a variety to another family rewrites all of its lots.
@@ -27,8 +27,8 @@ type Paging = owned.Wanted<500>
 data Named is Json { name: Name }
 data Entry is Json, Row { code: Code, name: Name }
 
-fn list_families(caller: SignedIn<Text>, paging: Paging) -> Page<Entry> {
-  db.page<Entry>(access.families(caller), "code", paging.page())
+fn list_families(caller: AnyAccount, edit tx: Tx, paging: Paging) -> Page<Entry> {
+  tx.page<Entry>(access.families(caller.bearer), "code", paging.page())
 }
 
 fn put_family(clerk: Clerk, edit tx: Tx, code: Code, family: Named) {
@@ -40,14 +40,14 @@ fn put_family(clerk: Clerk, edit tx: Tx, code: Code, family: Named) {
 
 data Variety is Json, Row { code: Code, name: Name, family: Code }
 
-fn list_varieties(caller: SignedIn<Text>, paging: Paging) -> Page<Variety> {
-  db.page<Variety>(access.varieties(caller), "code", paging.page())
+fn list_varieties(caller: AnyAccount, edit tx: Tx, paging: Paging) -> Page<Variety> {
+  tx.page<Variety>(access.varieties(caller.bearer), "code", paging.page())
 }
 
 data NewVariety is Json { name: Name, family: Code }
 
 fn put_variety(clerk: Clerk, edit tx: Tx, code: Code, variety: NewVariety) {
-  families = access.families(clerk.caller)
+  families = access.families(clerk.bearer)
   family = tx.one<Code>("select code from {families} where code = {variety.family}")
   _ = error.check_field("family", family, "isn't a known family")
 
@@ -58,8 +58,8 @@ fn put_variety(clerk: Clerk, edit tx: Tx, code: Code, variety: NewVariety) {
     """)
 }
 
-fn list_growers(analyst: Analyst, paging: Paging) -> Page<Entry> {
-  db.page<Entry>(access.growers(analyst), "code", paging.page())
+fn list_growers(analyst: Analyst, edit tx: Tx, paging: Paging) -> Page<Entry> {
+  tx.page<Entry>(access.growers(analyst), "code", paging.page())
 }
 
 fn put_grower(clerk: Clerk, edit tx: Tx, code: Code, grower: Named) {

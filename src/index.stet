@@ -8,14 +8,14 @@ import time { Date }
 import server/db { Tx }
 import server/http
 import server/verbs { Verbs }
-import ./access { Analyst, Lots }
+import ./access { Analyst, Bearer, Lots }
 import ./chain { Chain, Point }
 import ./link { WeekSales }
 import ./market { Code, Day, Product, Sold }
 import ./movers { Breakdown }
 import ./week { Week }
 
-pub fn add_routes(edit router: http.Router<Text>) {
+pub fn add_routes(edit router: http.Router<Bearer>) {
   // A whole history takes about a second for each million of the family's lots.
   router.with(http.Options { time_limit: 5m, cpu: 60s }, group => {
     group.query("GET /families/:family/index", show_index)
@@ -75,7 +75,7 @@ fn explain_week(analyst: Analyst, edit tx: Tx, family: Code, week: Week) -> Expl
 }
 
 fn family_lots(analyst: Analyst, edit tx: Tx, family: Code) -> sql.Rows<Lots> {
-  families = access.families(analyst.caller)
+  families = access.families(analyst.bearer)
   _ = error.found(tx.one<Code>("select code from {families} where code = {family}"))
   access.all_lots(analyst).where("family = {family}")
 }

@@ -6,11 +6,11 @@ import server/db { Page, Tx }
 import server/http
 import server/owned
 import server/verbs { Verbs }
-import ./access { GrowerView }
+import ./access { Bearer, GrowerView }
 import ./benchmark { Comparison, Supply }
 import ./market { Code, Day, Sale }
 
-pub fn add_routes(edit router: http.Router<Text>) {
+pub fn add_routes(edit router: http.Router<Bearer>) {
   router.with(
     http.Options { cpu: 5s },
     group => group.query("GET /growers/:grower/lots", list_lots),

@@ -6,12 +6,12 @@ import time { Date }
 import server/db { Tx }
 import server/http
 import server/verbs { Verbs }
-import ./access { Analyst }
+import ./access { Analyst, Bearer }
 import ./market { Code, Stems, Turnover }
 import ./rollup { AuctionTotal, ProductTotal }
 import ./week { Week }
 
-pub fn add_routes(edit router: http.Router<Text>) {
+pub fn add_routes(edit router: http.Router<Bearer>) {
   router.with(
     http.Options { cpu: 5s },
     group => group.query("GET /weeks/:week/totals", show_totals),
