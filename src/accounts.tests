@@ -70,3 +70,11 @@ test "an admin who replaces their token just as it's ended is left with none" {
     expect test_db.rows("select id from account where token_hash is not null").is_empty()
   })
 }
+
+test "ADMIN_TOKEN is a setting, so the routes don't pretend to end or replace it" {
+  with_server(() => {
+    manager = sign_up("manon", :admin)
+    expect manager.call(each("DELETE", "POST"), "/accounts/1/token", "").status() == 409
+    expect admin().get("/accounts").status() == 200
+  })
+}
