@@ -78,3 +78,20 @@ test "ADMIN_TOKEN is a setting, so the routes don't pretend to end or replace it
     expect admin().get("/accounts").status() == 200
   })
 }
+
+test "whoever's token it is, it stops working exactly when the reply says that it has" {
+  (method, id) = (each("DELETE", "POST"), each(1..=5))
+  with_server(() => {
+    holders = [
+      admin(),
+      sign_up_grower("ann"),
+      sign_up("anna", :analyst),
+      sign_up("cees", :clerk),
+      sign_up("manon", :admin),
+    ]
+    is_done = admin().call(method, "/accounts/{id}/token", "").status() is 201 | 204
+    for at, holder in holders {
+      expect holder.get("/families").status() == if is_done and at + 1 == id { 401 } else { 200 }
+    }
+  })
+}
