@@ -33,8 +33,8 @@ pub type Analyst = AtLeast<analyst_rank>
 pub type Clerk = AtLeast<clerk_rank>
 pub type Admin = AtLeast<admin_rank>
 
-// The first migration adds this account.
-const first_admin = 1
+// The first migration adds this account, and only ADMIN_TOKEN signs in as it.
+pub const first_admin = 1
 
 // Who signed in, and with which token. ADMIN_TOKEN has no hash, since it isn't stored.
 pub type Bearer { pub readonly account: Int, token_hash: [u8; 32]? }

@@ -47,13 +47,22 @@ fn add_account(admin: Admin, edit tx: Tx, new: NewAccount) -> Created<Added> {
     """)))
 }
 
-fn end_token(admin: Admin, edit tx: Tx, id: Int) {
-  tx.must_change("update {access.accounts(admin)} set token_hash = null where id = {id}")
+fn end_token(admin: Admin, edit tx: Tx, id: Int) { set_token(admin, edit tx, id, none) }
+
+fn replace_token(admin: Admin, edit tx: Tx, id: Int) -> http.Response {
+  token = auth.new_token()
+  set_token(admin, edit tx, id, token.hash)
+  http.json_with_token(201, "token", token)
 }
 
 // The account's last token stops working. `must_change` fails with 404 if no row matches.
-fn replace_token(admin: Admin, edit tx: Tx, id: Int) -> http.Response {
-  token = auth.new_token()
-  tx.must_change("update {access.accounts(admin)} set token_hash = {token.hash} where id = {id}")
-  http.json_with_token(201, "token", token)
+fn set_token(admin: Admin, edit tx: Tx, id: Int, hash: [u8; 32]?) {
+  if id == access.first_admin {
+    fail error.conflict(
+      "to end that token, change ADMIN_TOKEN and restart",
+      code: "token_is_setting",
+    )
+  }
+
+  tx.must_change("update {access.accounts(admin)} set token_hash = {hash} where id = {id}")
 }

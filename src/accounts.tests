@@ -2,6 +2,8 @@ import keys
 import tasks
 import server/scenarios { anonymous }
 import server/test_db
+import ./database
+import ./main
 import ./scene { sign_up, sign_up_grower, admin, with_server }
 
 with scenarios
@@ -93,5 +95,16 @@ test "whoever's token it is, it stops working exactly when the reply says that i
     for at, holder in holders {
       expect holder.get("/families").status() == if is_done and at + 1 == id { 401 } else { 200 }
     }
+  })
+}
+
+test "an upgrade ends a token that was stored for the first admin, and no other" {
+  tokens: Sql = """
+    update account set token_hash = 'spare';
+    insert into account (name, role, token_hash) values ('Manon', 'admin', 'hers')
+    """
+  test_db.run(main.main, database.Migrations.steps[..15], inserts: [tokens], () => {
+    holders = test_db.rows("select name from account where token_hash is not null")
+    expect holders.size == 1 and holders[0][0] == "Manon"
   })
 }

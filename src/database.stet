@@ -118,5 +118,14 @@ pub Migrations is db.Schema {
           and (old.withdrawn_at is null or new.withdrawn_at is not distinct from old.withdrawn_at)
         """,
     ),
+
+    // No route can end a token of account 1's, so it mustn't have one beside ADMIN_TOKEN.
+    db.step(
+      "end_first_admins_stored_token",
+      """
+        update account set token_hash = null where id = 1;
+        alter table account add constraint first_admin_has_no_token check (id <> 1 or token_hash is null)
+        """,
+    ),
   ]
 }
