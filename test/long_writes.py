@@ -1,0 +1,63 @@
+#!/usr/bin/env python3
+"""Moves a variety that has a long history, while other clerks go on loading."""
+import contextlib
+import threading
+import time
+import uuid
+from concurrent.futures import ThreadPoolExecutor
+
+from auction import server, timed
+
+MAX_SALES = 10_000
+loaded = []
+
+
+def load(clerk, variety, count):
+    sale = dict(grower="ann", variety=variety, length_cm=50, quality="A1", day="2024-01-01",
+                stems=1, price=0.5)
+    batch = clerk.put(f"/batches/{uuid.uuid4()}", sales=[sale] * count)
+    loaded.append(count)
+    return batch["reference"]
+
+
+@contextlib.contextmanager
+def loading(clerk, varieties, count):
+    """Keeps four loaders busy with each variety until the block ends. Every batch has to succeed."""
+    is_over = threading.Event()
+
+    def keep_loading(variety):
+        while not is_over.wait(0.1):
+            load(clerk, variety, count)
+
+    with ThreadPoolExecutor(4 * len(varieties)) as pool:
+        loaders = [pool.submit(keep_loading, variety) for variety in 4 * varieties]
+        try:
+            time.sleep(0.5)
+            yield
+        finally:
+            is_over.set()
+        for loader in loaders:
+            loader.result()
+
+
+def move_naomi(admin, family):
+    with timed(f"moving to {family}"):
+        admin.put("/varieties/naomi", name="Naomi", family=family)
+    families = admin.get("/weeks/2024-W01/totals")["families"]
+    assert {each["family"] for each in families} == {family, "other"}
+
+
+with server() as admin:
+    for family in ["rose", "tulip", "other"]:
+        admin.put(f"/families/{family}", name="A family")
+    admin.put("/varieties/naomi", name="Naomi", family="rose")
+    admin.put("/varieties/other", name="Another", family="other")
+    admin.put("/growers/ann", name="Ann")
+    clerk = admin.sign_up(name="Cees", role="clerk")
+    for _ in range(15):
+        load(clerk, "naomi", MAX_SALES)
+
+    with loading(clerk, ["naomi", "other"], count=20):
+        move_naomi(admin, "tulip")
+
+    assert admin.get("/weeks/2024-W01/totals")["stems"] == sum(loaded)
