@@ -1,5 +1,6 @@
 #!/usr/bin/env python3
-"""Moves a variety that has a long history, while other clerks go on loading."""
+"""Each kind of write that's long, or that loads could hold up, succeeds while clerks go on loading.
+So does each of the loads."""
 import contextlib
 import threading
 import time
@@ -57,7 +58,15 @@ with server() as admin:
     for _ in range(15):
         load(clerk, "naomi", MAX_SALES)
 
-    with loading(clerk, ["naomi", "other"], count=20):
-        move_naomi(admin, "tulip")
+    for family, count in [("tulip", 20), ("rose", 1_000)]:
+        with loading(clerk, ["naomi", "other"], count):
+            move_naomi(admin, family)
+            with timed("renaming"):
+                admin.put("/varieties/naomi", name="Red Naomi", family=family)
+                admin.put(f"/families/{family}", name="Renamed")
+                admin.put("/growers/ann", name="Ann de Vries")
+            with timed("loading and withdrawing the largest batch"):
+                admin.call("DELETE", f"/batches/{load(admin, 'naomi', MAX_SALES)}")
+                loaded.append(-MAX_SALES)
 
     assert admin.get("/weeks/2024-W01/totals")["stems"] == sum(loaded)
