@@ -32,6 +32,8 @@ SPEC.md is silent on these. Each has been decided as it says here, and can be ch
 ## Other rules that a user would notice
 - No week is final. A late batch, a withdrawal or moving a variety to another family revises the
   index, the totals and the benchmarks at once, and the current week is shown as far as it has gone.
+- All loads wait while a variety is moved, which takes about 25 s for each million of its lots. A load
+  that has waited 30 s gets a 503, and can be sent again.
 - The index is 100 in the family's first week with sales, or the first from `base` on. That week is
   compared with none. Its own page of movers doesn't depend on `base`.
 - A week in which the family sold nothing isn't listed, and its page of movers is a 404.

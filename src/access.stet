@@ -64,7 +64,7 @@ fn find_bearer(take hash: [u8; 32]) -> auth.LookupResult<Bearer> {
 
 // A client can hold back a request's body after it has signed in. So each kind of caller looks for
 // its token again, in the request's own transaction.
-fn Bearer.check_token(self, edit tx: Tx) {
+pub fn Bearer.check_token(self, edit tx: Tx) {
   hash = @token_hash else return
   if tx.one<Int>("select id from {Accounts.rows()} where token_hash = {hash}") is none {
     fail error.new(401, code: "token_ended")

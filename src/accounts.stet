@@ -55,7 +55,7 @@ fn replace_token(admin: Admin, edit tx: Tx, id: Int) -> http.Response {
   http.json_with_token(201, "token", token)
 }
 
-// The account's last token stops working. `must_change` fails with 404 if no row matches.
+// The account's last token stops working.
 fn set_token(admin: Admin, edit tx: Tx, id: Int, hash: [u8; 32]?) {
   if id == access.first_admin {
     fail error.conflict(
@@ -64,5 +64,8 @@ fn set_token(admin: Admin, edit tx: Tx, id: Int, hash: [u8; 32]?) {
     )
   }
 
-  tx.must_change("update {access.accounts(admin)} set token_hash = {hash} where id = {id}")
+  // While this waits for the account, another admin may be ending the caller's own token.
+  _ = error.found(tx.find_for_update<Account>(access.accounts(admin), id))
+  admin.bearer.check_token(edit tx)
+  tx.execute("update {access.accounts(admin)} set token_hash = {hash} where id = {id}")
 }

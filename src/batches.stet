@@ -13,6 +13,7 @@ import server/row
 import server/row_ids { Id }
 import server/verbs { Verbs }
 import ./access { Analyst, Batches, Bearer, Clerk }
+import ./catalog
 import ./market { Code, Sale }
 
 pub fn add_routes(edit router: http.Router<Bearer>) {
@@ -55,30 +56,35 @@ fn withdraw_batch(clerk: Clerk, edit tx: Tx, reference: Code) {
   tx.execute("delete from {access.edit_lots(clerk)} where batch = {reference}")
 }
 
-data Stored is Row { batch: Batch, fingerprint: Text }
-
 fn load_batch(clerk: Clerk, edit tx: Tx, reference: Code, new: NewBatch) -> Batch {
-  batches = access.edit_batches(clerk)
   fingerprint = codec.hex(sha256.sha256(json.encode(new.sales)))
-  if tx.one<Stored>("select * from {batches} where reference = {reference}") is some(stored) {
-    if stored.batch.withdrawn_at is not none {
-      fail error.conflict("that batch was withdrawn, so use a new reference", code: "withdrawn")
-    }
+  stems = new.sales.sum(sale => Int(sale.stems))
 
-    if stored.fingerprint == fingerprint { return stored.batch }
-    fail error.conflict("other sales were loaded under that reference", code: "reference_taken")
-  }
+  // This waits for any other load of the same reference to end.
+  batch = tx.execute_one<Batch>("""
+    insert into {access.edit_batches(clerk)} (reference, fingerprint, lots, stems, loaded_by)
+    values ({reference}, {fingerprint}, {new.sales.size}, {stems}, {clerk.bearer.account})
+    on conflict (reference) do nothing returning *
+    """)
+    else return first_reply(clerk, edit tx, reference, fingerprint)
 
   lots = checked_lots(clerk, edit tx, reference, new.sales)
-  stems = new.sales.sum(sale => Int(sale.stems))
-  batch = row.required(tx.execute_one<Batch>("""
-    insert into {batches} (reference, fingerprint, lots, stems, loaded_by)
-    values ({reference}, {fingerprint}, {lots.size}, {stems}, {clerk.bearer.account})
-    returning *
-    """))
-
   _ = tx.insert_all(access.edit_lots(clerk), lots)
   batch
+}
+
+data Stored is Row { batch: Batch, fingerprint: Text }
+
+// Answers a load whose reference has been used.
+fn first_reply(clerk: Clerk, edit tx: Tx, reference: Code, fingerprint: Str) -> Batch {
+  batches = access.edit_batches(clerk)
+  stored = row.required(tx.one<Stored>("select * from {batches} where reference = {reference}"))
+  if stored.batch.withdrawn_at is not none {
+    fail error.conflict("that batch was withdrawn, so use a new reference", code: "withdrawn")
+  }
+
+  if stored.fingerprint == fingerprint { return stored.batch }
+  fail error.conflict("other sales were loaded under that reference", code: "reference_taken")
 }
 
 data NewLot is Row { batch: Code, number: Int, family: Code, sale: Sale }
@@ -91,6 +97,7 @@ fn checked_lots(clerk: Clerk, edit tx: Tx, batch: Code, sales: [Sale]) -> List<N
     tx.all<Code>("select code from {access.edit_growers(clerk)} where code = any({named_growers})")
   )
 
+  catalog.hold_varieties(edit tx)
   named_varieties = Set.of(sales.map(sale => sale.variety)).keys()
   varieties = tx.all<InFamily>(
     "select code, family from {access.varieties(clerk.bearer)} where code = any({named_varieties})"

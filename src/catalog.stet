@@ -44,6 +44,15 @@ fn list_varieties(caller: AnyAccount, edit tx: Tx, paging: Paging) -> Page<Varie
   tx.page<Variety>(access.varieties(caller.bearer), "code", paging.page())
 }
 
+// Loads share this lock, and a change to a variety takes it alone. Postgres grants it in turn,
+// whereas overlapping loads could keep a variety's row locked for good. The number is arbitrary.
+const varieties_lock = 7_301_126
+
+// Keeps each variety in its family until the transaction ends.
+pub fn hold_varieties(edit tx: Tx) {
+  tx.execute("select pg_advisory_xact_lock_shared({varieties_lock})")
+}
+
 data NewVariety is Json { name: Name, family: Code }
 
 fn put_variety(clerk: Clerk, edit tx: Tx, code: Code, variety: NewVariety) {
@@ -51,6 +60,7 @@ fn put_variety(clerk: Clerk, edit tx: Tx, code: Code, variety: NewVariety) {
   family = tx.one<Code>("select code from {families} where code = {variety.family}")
   _ = error.check_field("family", family, "isn't a known family")
 
+  tx.execute("select pg_advisory_xact_lock({varieties_lock})")
   tx.execute("""
     insert into {access.edit_varieties(clerk)} (code, name, family)
     values ({code}, {variety.name}, {variety.family})

@@ -127,5 +127,15 @@ pub Migrations is db.Schema {
         alter table account add constraint first_admin_has_no_token check (id <> 1 or token_hash is null)
         """,
     ),
+
+    // No foreign key can use a partial index. So ending a token needn't wait for the batches that
+    // refer to its account, which a clerk could go on sending.
+    db.step(
+      "end_tokens_without_waiting",
+      """
+        create unique index account_by_token on account (token_hash) where token_hash is not null;
+        alter table account drop constraint account_token_hash_key
+        """,
+    ),
   ]
 }

@@ -13,21 +13,24 @@ MAX_SALES = 10_000
 loaded = []
 
 
+def sales(variety, count):
+    return count * [dict(grower="ann", variety=variety, length_cm=50, quality="A1",
+                         day="2024-01-01", stems=1, price=0.5)]
+
+
 def load(clerk, variety, count):
-    sale = dict(grower="ann", variety=variety, length_cm=50, quality="A1", day="2024-01-01",
-                stems=1, price=0.5)
-    batch = clerk.put(f"/batches/{uuid.uuid4()}", sales=[sale] * count)
+    batch = clerk.put(f"/batches/{uuid.uuid4()}", sales=sales(variety, count))
     loaded.append(count)
     return batch["reference"]
 
 
 @contextlib.contextmanager
-def loading(clerk, varieties, count):
+def loading(clerk, varieties, count, pause=0.1):
     """Keeps four loaders busy with each variety until the block ends. Every batch has to succeed."""
     is_over = threading.Event()
 
     def keep_loading(variety):
-        while not is_over.wait(0.1):
+        while not is_over.wait(pause):
             load(clerk, variety, count)
 
     with ThreadPoolExecutor(4 * len(varieties)) as pool:
@@ -46,6 +49,13 @@ def move_naomi(admin, family):
         admin.put("/varieties/naomi", name="Naomi", family=family)
     families = admin.get("/weeks/2024-W01/totals")["families"]
     assert {each["family"] for each in families} == {family, "other"}
+
+
+def load_until_refused(clerk, deadline):
+    batch = {"sales": sales("other", 5_000)}
+    while "error" not in clerk.call("PUT", f"/batches/{uuid.uuid4()}", batch, expect=[200, 401]):
+        loaded.append(5_000)
+        assert time.monotonic() < deadline, "the token still works"
 
 
 with server() as admin:
@@ -68,5 +78,17 @@ with server() as admin:
             with timed("loading and withdrawing the largest batch"):
                 admin.call("DELETE", f"/batches/{load(admin, 'naomi', MAX_SALES)}")
                 loaded.append(-MAX_SALES)
+
+    # From here on, the loads overlap with no gap between them.
+    with loading(clerk, ["naomi", "naomi"], count=5_000, pause=0):
+        move_naomi(admin, "tulip")
+
+    with ThreadPoolExecutor(8) as pool:
+        loaders = [pool.submit(load_until_refused, clerk, time.monotonic() + 40) for _ in range(8)]
+        time.sleep(0.5)
+        with timed("ending a busy clerk's token"):
+            admin.call("DELETE", "/accounts/2/token")
+        for loader in loaders:
+            loader.result()
 
     assert admin.get("/weeks/2024-W01/totals")["stems"] == sum(loaded)
