@@ -24,6 +24,8 @@ SPEC.md is silent on these. Each has been decided as it says here, and can be ch
    and after the batch that adds it. With four rivals' lots of 50 to 1,000 stems, in fifties, that
    gave the fourth's exact price and stems on 68 days out of 100. Waiting until the day is closed
    would stop that, and fewer places in the price and the premium would make it harder.
+7. **Should `/healthz` fail while the database is down?** It stays 200, while other routes give 503.
+   If it failed, a load balancer would drop a copy that's cut off, but also every copy in an outage.
 
 ## Rules that must always hold
 1. Only products that were sold in both weeks affect the link between them.
@@ -40,7 +42,8 @@ SPEC.md is silent on these. Each has been decided as it says here, and can be ch
 - No week is final. A late batch, a withdrawal or moving a variety to another family revises the
   index, the totals and the benchmarks at once, and the current week is shown as far as it has gone.
 - All loads wait while a variety is moved, which takes about 25 s for each million of its lots. A load
-  that has waited 30 s gets a 503, and can be sent again.
+  that has waited 30 s gets a 503, and can be sent again. If 14 wait on one copy, they hold all of
+  its connections and its reads wait too, unless SQL_POOL is raised.
 - The index is 100 in the family's first week with sales, or the first from `base` on. That week is
   compared with none. Its own page of movers doesn't depend on `base`.
 - A week in which the family sold nothing isn't listed, and its page of movers is a 404.
