@@ -204,3 +204,18 @@ test "a withdrawal that races a load and its retry leaves the batch whole, or go
     }
   })
 }
+
+test "a batch that's refused never takes its reference from a good one that races it" {
+  with_server(() => {
+    clerk = open_auction()
+    (bad, good) = simulate(
+      only: [],
+      () => tasks.all(
+        () => send(clerk, "monday", [sale(7, 0.5, grower: "nobody")]),
+        () => send(clerk, "monday", [sale(100, 0.5)]),
+      ),
+    )
+    expect bad.status() is 400 | 409
+    expect good.status() == 200 and stored_stems() == 100
+  })
+}
