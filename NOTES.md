@@ -1,32 +1,5 @@
 # Notes
 
-## Open questions for the owner
-SPEC.md is silent on these. Each has been decided as it says here, and can be changed.
-
-1. **How many rivals are too few?** Fewer than three. With one or two, a grower could come close to
-   a named rival's price. One of the three may still have sold nearly all of the stems, and the
-   benchmark is then that rival's price: 20,000 stems at 0.437, beside two lots of 20, show as 0.4370.
-   It could be withheld when one rival has more than a set share.
-2. **Whose turnover weights a product?** Both weeks' equally (a chained Törnqvist index). With the
-   earlier week's alone, the index creeps upward whenever a price dips in a glut and recovers.
-3. **What is a product?** A variety, a stem length and a quality. The grower and the day aren't part
-   of it, so its weekly price can move when a dearer grower supplies more of it. If two growers keep
-   to 0.40 and 0.60, and the dearer goes from a tenth of the stems to nine tenths, the index rises
-   38%. If that's a change of mix too, the grower could be matched as well, with fewer matches.
-4. **What if a family sold nothing for a week or a season?** Its next week is compared with the last
-   one in which it did sell, so that a closed week loses no price change. A nearly closed one can:
-   if its only lot matches nothing, a doubling from the week before to the week after never shows.
-   The chain could pass over such a week.
-5. **May growers see the index?** No. In a thin market it would give away the price that a withheld
-   benchmark hides.
-6. **Should a benchmark be coarser, or wait for the day's last batch?** It does neither, and a grower
-   can often work out a single rival's lot, though not whose it is, by reading the benchmark before
-   and after the batch that adds it. With four rivals' lots of 50 to 1,000 stems, in fifties, that
-   gave the fourth's exact price and stems on 68 days out of 100. Waiting until the day is closed
-   would stop that, and fewer places in the price and the premium would make it harder.
-7. **Should `/healthz` fail while the database is down?** It stays 200, while other routes give 503.
-   If it failed, a load balancer would drop a copy that's cut off, but also every copy in an outage.
-
 ## Rules that must always hold
 1. Only products that were sold in both weeks affect the link between them.
 2. A change in the mix of products alone never moves the index.
@@ -39,6 +12,13 @@ SPEC.md is silent on these. Each has been decided as it says here, and can be ch
    that had already reached the database may finish.
 
 ## Other rules that a user would notice
+- A product is a variety, a stem length and a quality. "Mix" means the mix of products, so a shift
+  among growers may move the index.
+- Both weeks' turnover weights a product, equally.
+- Three rivals are enough for a benchmark, whatever their shares. If one sold nearly all of the
+  stems, it's that rival's price.
+- Growers don't see the index. In a thin market it would give away a withheld benchmark.
+- `/healthz` doesn't ask the database, so it stays 200 in an outage while other routes give 503.
 - No week is final. A late batch, a withdrawal or moving a variety to another family revises the
   index, the totals and the benchmarks at once, and the current week is shown as far as it has gone.
 - All loads wait while a variety is moved, which takes about 25 s for each million of its lots. A load
