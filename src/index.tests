@@ -1,5 +1,6 @@
 import keys
 import server/scenarios { Reply }
+import ./market { Sale }
 import ./scene { load, open_auction, sale, sign_up, sign_up_grower, with_server }
 
 with scenarios
@@ -156,5 +157,85 @@ test "an analyst sees which products moved the index, and which were left out" {
     expect first.json_at("change_percent") == "null" and first.int_at("entered.size") == 3
     expect analyst.get("/families/rose/index/2027-W06").status() == 404
     expect sign_up_grower("ann").get("/families/rose/index/2027-W07").status() == 403
+  })
+}
+
+// A lot of Red Naomi on the Monday of a week of 2026, from 23 to 26.
+fn naomi(week: Int, length_cm: market.Length, stems: market.LotStems, price: market.Price) -> Sale {
+  mondays = ["2026-06-01", "2026-06-08", "2026-06-15", "2026-06-22"]
+  sale(stems, price, on: mondays[week - 23], variety: "naomi", length_cm: length_cm)
+}
+
+fn doubling_across_an_odd_week() -> List<Sale> {
+  [naomi(23, 50, 1_000, 0.4), naomi(24, 80, 20, 0.9), naomi(25, 50, 1_000, 0.8)]
+}
+
+test "a price change is kept across a week that matches nothing" {
+  with_server(() => {
+    clerk = open_auction()
+    load(clerk, "june", doubling_across_an_odd_week())
+    roses = clerk.get("/families/rose/index")
+    expect column(roses, "index") == "100.0000 100.0000 200.0000"
+    expect column(roses, "compared_with") == `null "2026-W23" "2026-W23"`
+    expect column(roses, "change_percent") == "null null 100.0000"
+    expect column(roses, "matched_products") == "0 0 1"
+    expect column(roses, "matched_stems") == "0 0 1000"
+
+    why = clerk.get("/families/rose/index/2026-W25")
+    expect why.text_at("compared_with") == "2026-W23"
+    expect why.int_at("movers.size") == 1 and why.json_at("movers.0.contribution") == "100.0000"
+    expect why.json_at("entered") == "[]" and why.json_at("left") == "[]"
+  })
+}
+
+test "a week may be compared with one before the base" {
+  with_server(() => {
+    clerk = open_auction()
+    load(clerk, "june", doubling_across_an_odd_week())
+    roses = clerk.get("/families/rose/index?base=2026-W24")
+    expect column(roses, "index") == "100.0000 200.0000"
+    expect column(roses, "compared_with") == `null "2026-W23"`
+    expect column(roses, "change_percent") == "null 100.0000"
+  })
+}
+
+test "a week that matched by passing over another isn't passed over itself" {
+  with_server(() => {
+    clerk = open_auction()
+    load(clerk, "june", doubling_across_an_odd_week() + [naomi(26, 80, 20, 1.8)])
+    roses = clerk.get("/families/rose/index")
+    expect column(roses, "index") == "100.0000 100.0000 200.0000 200.0000"
+    expect roses.text_at("weeks.3.compared_with") == "2026-W25"
+    expect roses.json_at("weeks.3.change_percent") == "null"
+    expect clerk.get("/families/rose/index/2026-W26").text_at("compared_with") == "2026-W25"
+
+    rebased = clerk.get("/families/rose/index?base=2026-W24")
+    expect column(rebased, "index") == "100.0000 200.0000 200.0000"
+  })
+}
+
+test "several weeks are passed over, as far as the nearest with a product in common" {
+  with_server(() => {
+    clerk = open_auction()
+    load(clerk, "june", [
+      naomi(23, 50, 100, 0.4),
+      naomi(24, 80, 100, 0.9),
+      naomi(25, 60, 100, 0.5),
+      naomi(26, 50, 100, 0.5),
+    ])
+    roses = clerk.get("/families/rose/index")
+    expect column(roses, "index") == "100.0000 100.0000 100.0000 125.0000"
+    expect column(roses, "compared_with") == `null "2026-W23" "2026-W24" "2026-W23"`
+    expect column(roses, "change_percent") == "null null null 25.0000"
+
+    load(clerk, "long", [naomi(26, 80, 100, 0.99)])
+    revised = clerk.get("/families/rose/index")
+    expect revised.text_at("weeks.3.compared_with") == "2026-W24"
+    expect revised.json_at("weeks.3.index") == "110.0000"
+
+    why = clerk.get("/families/rose/index/2026-W26")
+    expect why.int_at("movers.size") == 1 and why.int_at("movers.0.length_cm") == 80
+    expect why.int_at("entered.size") == 1 and why.int_at("entered.0.length_cm") == 50
+    expect why.json_at("left") == "[]"
   })
 }
