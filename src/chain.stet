@@ -77,3 +77,18 @@ pub fn Chain.add(edit self, week: Week, take sales: WeekSales) -> Point {
     matched_products: step.terms.size,
   }
 }
+
+// A week that matches nothing hides no price change. If the next week has none of its products, it
+// gets the same index and change as if the odd week had had no sales. This is only for the proof.
+pub fn odd_week_hides_nothing(chain: Chain, odd: (Week, WeekSales), next: (Week, WeekSales)) -> Bool {
+  require not odd.1.is_empty(), not next.1.is_empty()
+  require odd.1.all((product, _) => not next.1.has(product))
+
+  claim result
+
+  var with_odd = copy chain, without = copy chain
+  if with_odd.add(odd.0, odd.1).change_percent is not none { return true }
+
+  (shown, expected) = (with_odd.add(next.0, next.1), without.add(next.0, next.1))
+  shown.index == expected.index and shown.change_percent == expected.change_percent
+}

@@ -11,8 +11,11 @@ with Keys, keys.KeyChecks = scene.fake_keys()
 
 const growers: List<market.Code> = ["ann", "bo", "cas", "dirk", "eva"]
 
-// Each week's Monday and Sunday, with a new year and a gap among them.
-const weeks: List<(Text, Text, Text)> = [
+// Each week's name, Monday and Sunday.
+type Calendar = List<(Text, Text, Text)>
+
+// These have a new year and a gap among them.
+const weeks: Calendar = [
   ("2026-W53", "2026-12-28", "2027-01-03"),
   ("2027-W01", "2027-01-04", "2027-01-10"),
   ("2027-W03", "2027-01-18", "2027-01-24"),
@@ -82,29 +85,47 @@ fn grade_at(reply: Reply, path: Str) -> Text {
   "{reply.text_at("{path}.variety")} {reply.int_at("{path}.length_cm")} {reply.text_at("{path}.quality")}"
 }
 
-// `lots` are the family's.
-fn check_index(clerk: TestClient, family: Str, lots: [Sale]) {
+// A week with sales. `level` is its index when no base is given.
+data Traded { week: Text, lots: List<Sale>, has_matched: Bool, level: F64 }
+
+fn week_to_compare(history: [Traded], lots: [Sale]) -> read Traded? {
+  for earlier in reverse history {
+    if not effects(earlier.lots, lots).is_empty() { return earlier }
+    if earlier.has_matched { break }
+  }
+
+  history.last()
+}
+
+// `lots` are the family's. Returns how many weeks matched by passing over others.
+fn check_index(clerk: TestClient, family: Str, lots: [Sale], calendar: Calendar) -> Int {
   series = clerk.get("/families/{family}/index")
-  var level = 100.0, before = List<Sale>(), listed = 0, last_week = "null"
-  for (week, monday, sunday) in weeks {
+  var level = 100.0, history = List<Traded>(), passing = 0
+  for (week, monday, sunday) in calendar {
     after = between(lots, monday, sunday)
     why = clerk.get("/families/{family}/index/{week}")
     expect why.status() == if after.is_empty() { 404 } else { 200 }
     if after.is_empty() { continue }
 
+    (compared_with, before): (Text, List<Sale>) = match week_to_compare(history, after) {
+      some(earlier) => ("\"{earlier.week}\"", earlier.lots)
+      none => ("null", [])
+    }
+
+    if history.last() is some(last) and last.lots != before { passing += 1 }
     matched = effects(before, after)
     var ratio = 1.0
     for _, effect in matched { ratio *= effect.factor }
     level *= ratio
-    point = "weeks.{listed}"
+    point = "weeks.{history.size}"
     expect series.text_at("{point}.week") == week
-    expect series.json_at("{point}.compared_with") == last_week
+    expect series.json_at("{point}.compared_with") == compared_with
     expect shows(series, "{point}.index", level)
     expect shows(series, "{point}.average_price", mean_price(after))
     expect series.int_at("{point}.stems") == stems(after)
     expect series.int_at("{point}.matched_products") == matched.size
 
-    expect why.json_at("compared_with") == last_week
+    expect why.json_at("compared_with") == compared_with
     expect why.json_at("change_percent") == series.json_at("{point}.change_percent")
     expect (why.json_at("change_percent") == "null") == matched.is_empty()
     expect matched.is_empty() or shows(why, "change_percent", 100.0 * (ratio - 1.0))
@@ -124,12 +145,34 @@ fn check_index(clerk: TestClient, family: Str, lots: [Sale]) {
     expect stems_in(why, "movers", "after.stems") == series.int_at("{point}.matched_stems")
     expect stems_in(why, "movers", "after.stems") + stems_in(why, "entered") == stems(after)
     expect stems_in(why, "movers", "before.stems") + stems_in(why, "left") == stems(before)
-    before = after
-    last_week = "\"{week}\""
-    listed += 1
+    history.push(Traded { week, lots: after, has_matched: not matched.is_empty(), level })
   }
 
-  expect series.int_at("weeks.size") == listed
+  expect series.int_at("weeks.size") == history.size
+  for (base, _, _) in calendar {
+    check_rebased(clerk.get("/families/{family}/index?base={base}"), series, history, base)
+  }
+
+  passing
+}
+
+// A base only rescales the `whole` index, apart from the first week that's listed.
+fn check_rebased(rebased: Reply, whole: Reply, history: [Traded], base: Str) {
+  first = history.count(traded => traded.week < base)
+  expect rebased.int_at("weeks.size") == history.size - first
+  for at, traded in history[first..] {
+    expect rebased.text_at("weeks.{at}.week") == traded.week
+    expect shows(rebased, "weeks.{at}.index", 100.0 * traded.level / history[first].level)
+    for (field, in_first_week) in [
+      ("compared_with", "null"),
+      ("change_percent", "null"),
+      ("matched_products", "0"),
+      ("matched_stems", "0"),
+    ] {
+      expect rebased.json_at("weeks.{at}.{field}")
+        == if at == 0 { in_first_week } else { whole.json_at("weeks.{first + at}.{field}") }
+    }
+  }
 }
 
 fn check_figures(reply: Reply, path: Str, lots: [Sale]) {
@@ -253,7 +296,7 @@ fn check_random_market(seed: Int, batch_size: Int) -> Int {
 
   expect clerk.delete("/batches/batch-{withdrawn}").status() == 204
   for family in ["rose", "tulip"] {
-    check_index(clerk, family, lots.filter(lot => family_of(lot, tulips) == family))
+    _ = check_index(clerk, family, lots.filter(lot => family_of(lot, tulips) == family), weeks)
   }
 
   for (week, monday, sunday) in weeks {
@@ -285,4 +328,43 @@ test "the server agrees with the model" (seed: u32, batch_size: BatchSize) {
 
 test "it agrees in a busy market, where some benchmarks are shown and some withheld" {
   with_server(() => expect 0 < check_random_market(1, 100) < 200)
+}
+
+// Twenty weeks of up to two lots each, so that many weeks match nothing. Returns how many matched
+// by passing over others.
+fn check_thin_market(seed: Int, lengths: Int) -> Int {
+  var rng = random.new(seed), calendar = Calendar(), lots = List<Sale>()
+  for week in 0..20 {
+    monday = scene.day("2026-01-05").plus_days(7 * week) else panic("it's in 2026")
+    sunday = monday.plus_days(6) else panic("it's in 2026")
+    calendar.push(("2026-W{(week + 2).zero_pad(2)}", "{monday}", "{sunday}"))
+    for _ in 0..pick(edit rng, [0, 1, 1, 1, 2]) {
+      lots.push(
+        sale(
+          1 + rng.below(5_000),
+          Price(market.Euros.units(400 + rng.below(400))),
+          on: "{pick(edit rng, [monday, sunday])}",
+          length_cm: 50 + rng.below(lengths),
+        )
+      )
+    }
+  }
+
+  clerk = open_auction()
+
+  // Another family's sales never make a week match, or keep it from being passed over.
+  tulips = calendar.map(((_, monday, _)) => sale(1, 1, on: monday, variety: "strong-gold"))
+  load(clerk, "thin", lots + tulips)
+  check_index(clerk, "rose", lots, calendar)
+}
+
+type Lengths = Int where 2 <= it <= 12
+
+test "it agrees in a thin market, from every base" (seed: u32, lengths: Lengths) {
+  set_time_limit(120s)
+  with_server(() => { _ = check_thin_market(seed, lengths) })
+}
+
+test "it agrees where several weeks match by passing over others" {
+  with_server(() => expect check_thin_market(1, 6) >= 3)
 }
