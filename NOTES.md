@@ -10,6 +10,9 @@
 7. A batch of sales counts whole and once, or not at all, however often it's sent.
 8. A token that's ended or replaced starts nothing more, even by a request that was left open. Work
    that had already reached the database may finish.
+9. From each listed week to the next, the index moves by just the change that's reported, which comes
+   only from products sold in both of the weeks compared.
+10. Choosing a `base` never alters the change of any week after the first that's listed.
 
 ## Other rules that a user would notice
 - A product is a variety, a stem length and a quality. "Mix" means the mix of products, so a shift
@@ -25,9 +28,15 @@
   that has waited 30 s gets a 503, and can be sent again. If 14 wait on one copy, they hold all of
   its connections and its reads wait too, unless SQL_POOL is raised.
 - The index is 100 in the family's first week with sales, or the first from `base` on. That week is
-  compared with none. Its own page of movers doesn't depend on `base`.
+  compared with none. Its own page of movers doesn't depend on `base`, and a later week may be
+  compared with one before `base`.
 - A week in which the family sold nothing isn't listed, and its page of movers is a 404.
-- If no product matches, the index stays level and `change_percent` is null.
+- A week is compared with the last earlier week with sales. If they have no product in common, and
+  that week matched nothing itself, the one before it is tried, and so on. A week that matched, even
+  by passing over others, is tried but never passed over. The week that's found is `compared_with`,
+  and the change, the matched figures, the movers, `entered` and `left` are all against it.
+- If none is found, the week matched nothing. The index stays level, `change_percent` is null, and
+  `compared_with` is the last earlier week with sales.
 - An index of over about 900 trillion is shown as null, and the chain goes on.
 - Published figures have four places, and no later week is worked out from a rounded one. A
   contribution may be off by one in its last place, so that they add up.

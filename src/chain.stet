@@ -1,6 +1,7 @@
 // Chains one family's links into an index. Only the logarithm is carried from week to week, so
 // rounding a published figure never affects a later one.
 import json { Json }
+import ./candidates { Candidate, Candidates }
 import ./link { Link, WeekSales, only_mix_changed }
 import ./market { MeanPrice, Percent }
 import ./rounding
@@ -21,9 +22,10 @@ pub data Point {
 
 pub Point is Json { writes_null = true }
 
-pub type Chain { last_week: Week? = none, last_sales: WeekSales = Map(), log_level: Int = 0 }
+pub type Chain { candidates: Candidates, log_level: Int = 0 }
 
-pub fn Chain.new() -> Chain { Chain {} }
+// The index stands at 100, and the next week is compared with one of these.
+pub fn Chain.new(take candidates: Candidates = Candidates.new()) -> Chain { Chain { candidates } }
 
 // None if it's over 900 trillion, which only absurd prices could lead to.
 fn level(log_level: Int) -> Level? {
@@ -34,13 +36,24 @@ fn level(log_level: Int) -> Level? {
 pub fn Chain.add(edit self, week: Week, take sales: WeekSales) -> Point {
   require not sales.is_empty()
 
-  claim @log_level == old @log_level + Link.between(old @last_sales, old sales).log_change
-  claim identical(@last_sales, old sales) and result.index == level(@log_level)
-  claim result.week == week and result.compared_with == old @last_week and @last_week == week
+  spec compared = (old @candidates).choose(old sales)
+  claim @log_level == old @log_level + Link.between(compared.sales, old sales).log_change
+  claim result.index == level(@log_level)
+  claim result.week == week and result.compared_with == compared.week
+
+  // The week becomes a candidate, and the only one if it matched.
+  claim {
+    added = Candidate { week, sales: old sales }
+    if result.change_percent is none {
+      identical(@candidates.weeks, old @candidates.weeks + [added])
+    } else {
+      identical(@candidates.weeks, [added])
+    }
+  }
 
   // The change and the counts that are reported are those of the link that moved the index.
   claim {
-    step = Link.between(old @last_sales, old sales)
+    step = Link.between(compared.sales, old sales)
     result.change_percent == step.change_percent()
       and result.matched_products == step.terms.size
       and result.matched_stems == step.terms.sum(term => term.matched.after.stems)
@@ -53,23 +66,24 @@ pub fn Chain.add(edit self, week: Week, take sales: WeekSales) -> Point {
   }
 
   // A change of mix alone never moves the index, and is never reported as a change.
-  claim if only_mix_changed(old @last_sales, old sales) {
+  claim if only_mix_changed(compared.sales, old sales) {
     result.index == level(old @log_level) and (result.change_percent else 0) == 0
   }
 
   // A change is reported exactly when some product was sold in both weeks.
   claim (result.change_percent is not none)
-    == any product, _ in old @last_sales { (old sales).has(product) }
+    == any product, _ in compared.sales { (old sales).has(product) }
 
-  step = Link.between(@last_sales, sales)
+  earlier = @candidates.choose(sales)
+  (compared_with, step) = (earlier.week, Link.between(earlier.sales, sales))
   sold = market.total(sales.values()) else panic("the week has sales")
   @log_level += step.log_change
-  @last_sales = sales
+  @candidates.add(week, sales)
 
   Point {
     week,
     index: level(@log_level),
-    compared_with: replace(edit @last_week, week),
+    compared_with,
     change_percent: step.change_percent(),
     average_price: sold.mean_price(),
     stems: sold.stems,
@@ -80,7 +94,11 @@ pub fn Chain.add(edit self, week: Week, take sales: WeekSales) -> Point {
 
 // A week that matches nothing hides no price change. If the next week has none of its products, it
 // gets the same index and change as if the odd week had had no sales. This is only for the proof.
-pub fn odd_week_hides_nothing(chain: Chain, odd: (Week, WeekSales), next: (Week, WeekSales)) -> Bool {
+pub fn odd_week_hides_nothing(
+  chain: Chain,
+  odd: (Week, WeekSales),
+  next: (Week, WeekSales),
+) -> Bool {
   require not odd.1.is_empty(), not next.1.is_empty()
   require odd.1.all((product, _) => not next.1.has(product))
 

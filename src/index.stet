@@ -9,6 +9,7 @@ import server/db { Tx }
 import server/http
 import server/verbs { Verbs }
 import ./access { Analyst, Bearer, Lots }
+import ./candidates { Candidates, have_common_product }
 import ./chain { Chain, Point }
 import ./link { WeekSales }
 import ./market { Code, Day, Product, Sold }
@@ -34,9 +35,17 @@ fn show_index(analyst: Analyst, edit tx: Tx, family: Code, span: Span) -> Series
     lots = lots.where("day <= {to.sunday()}")
   }
 
-  // Only two weeks' products are in memory at a time, however long the history is.
-  var series = Chain.new(), weeks = List<Point>()
-  var next = first_week(edit tx, lots, span.base?.monday else market.first_day)
+  base = first_week(edit tx, lots, span.base?.monday else market.first_day)
+    else return Series { family, weeks: [] }
+  base_sales = week_sales(edit tx, lots, base)
+
+  // The base is compared with none, but a later week may pass over it to those before.
+  var candidates = candidates_for(edit tx, lots, base, base_sales), unlinked = Chain.new()
+  candidates.add(base, base_sales)
+  var series = Chain.new(candidates), weeks: List<Point> = [unlinked.add(base, base_sales)]
+
+  // Only the candidates' products are kept in memory, however long the history is.
+  var next = first_week(edit tx, lots, base.next_monday())
   while next is some(week) {
     weeks.push(series.add(week, week_sales(edit tx, lots, week)))
     next = first_week(edit tx, lots, week.next_monday())
@@ -59,19 +68,38 @@ fn explain_week(analyst: Analyst, edit tx: Tx, family: Code, week: Week) -> Expl
   after = week_sales(edit tx, lots, week)
   if after.is_empty() { fail error.not_found("the family sold nothing in that week") }
 
-  compared_with = last_week_before(edit tx, lots, week)
-  before = if compared_with is some(earlier) {
-    week_sales(edit tx, lots, earlier)
-  } else {
-    WeekSales()
-  }
-
+  candidates = candidates_for(edit tx, lots, week, after)
+  before = candidates.choose(after)
   Explanation {
     family,
     week,
-    compared_with,
-    breakdown: format.Flat(movers.break_down(before, after)),
+    compared_with: before.week,
+    breakdown: format.Flat(movers.break_down(before.sales, after)),
   }
+}
+
+// Whether a week matched can depend on any number of earlier ones. But nothing that comes before
+// two neighbors with a product in common affects the later of them, or any week after it. So this
+// goes back to the nearest such pair, which `week` is usually in, and works forward from there.
+fn candidates_for(edit tx: Tx, lots: sql.Rows<Lots>, week: Week, sales: WeekSales) -> Candidates {
+  var start = week, start_sales = copy sales
+  while last_week_before(edit tx, lots, start) is some(earlier) {
+    start = earlier
+    later_sales = replace(edit start_sales, week_sales(edit tx, lots, earlier))
+    if have_common_product(start_sales, later_sales) { break }
+  }
+
+  var candidates = Candidates.new()
+  if start == week { return candidates }
+
+  candidates.add(start, start_sales)
+  var next = first_week(edit tx, lots, start.next_monday())
+  while next is some(between) and between != week {
+    candidates.add(between, week_sales(edit tx, lots, between))
+    next = first_week(edit tx, lots, between.next_monday())
+  }
+
+  candidates
 }
 
 fn family_lots(analyst: Analyst, edit tx: Tx, family: Code) -> sql.Rows<Lots> {

@@ -1,6 +1,6 @@
 #!/usr/bin/env python3
 """Sends the largest batch, with the longest codes and the largest numbers, the longest
-history, and a crowd of rivals."""
+histories, and a crowd of rivals."""
 import datetime
 
 from auction import server, timed
@@ -58,6 +58,25 @@ with server() as admin:
     with timed("an index since 1900"):
         weeks = admin.get("/families/old/index")["weeks"]
     assert [week["index"] for week in weeks] == [100, 300] * 3_250
+
+    # No two of these weeks have a product in common until the last, which passes over all the rest.
+    admin.put("/families/odd", name="F")
+    for variety in ["odd-0", "odd-1"]:
+        admin.put(f"/varieties/{variety}", name="V", family="odd")
+    products = sales(4_000, None, 0.25)
+    odd = [
+        {**products[week % 4_000], "variety": f"odd-{week // 4_000}", "day": monday.isoformat()}
+        for week, monday in enumerate(mondays[:-1])
+    ]
+    admin.put("/batches/odd", sales=odd + [{**odd[0], "day": mondays[-1].isoformat(), "price": 0.75}])
+    with timed("an index of odd weeks since 1900"):
+        weeks = admin.get("/families/odd/index")["weeks"]
+    assert [week["index"] for week in weeks] == [100] * 6_499 + [300]
+    with timed("its last two weeks"):
+        assert admin.get(f"/families/odd/index?base={weeks[-2]['week']}")["weeks"][1] == weeks[-1]
+    with timed("its last movers"):
+        why = admin.get(f"/families/odd/index/{weeks[-1]['week']}")
+    assert (why["compared_with"], why["change_percent"]) == ("1900-W01", 200)
 
     growers = [f"grower-{number}" for number in range(3_000)]
     for grower in growers:
