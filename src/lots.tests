@@ -217,3 +217,56 @@ test "a benchmark that's shown doesn't tell how many rivals there were, or how m
     worlds.also_get(telling_paths)
   })
 }
+
+// Ann's lot and three rivals', and then a fourth's in a batch of its own.
+fn load_three_rivals(clerk: TestClient, on: Str) {
+  load(clerk, "morning", [
+    sale(100, 0.5, on, "ann", "naomi"),
+    sale(150, 0.412, on, "bo", "naomi"),
+    sale(350, 0.455, on, "cas", "naomi"),
+    sale(200, 0.431, on, "dirk", "naomi"),
+  ])
+}
+
+fn load_fourth_rival(clerk: TestClient, on: Str) {
+  load(clerk, "evas", [sale(650, 0.523, on, "eva", "naomi")])
+}
+
+test "a lot of today or tomorrow is listed at once, with no benchmark for anyone" {
+  on = each("2027-03-01", "2027-03-02")
+  with_server(() => {
+    (clerk, ann, analyst) = (open_auction(), sign_up_grower("ann"), sign_up("anna", :analyst))
+    load_three_rivals(clerk, on)
+    before = ann.get("/growers/ann/lots")
+    expect before.int_at("items.0.stems") == 100 and before.json_at("items.0.benchmark") == "null"
+
+    load_fourth_rival(clerk, on)
+    expect ann.get("/growers/ann/lots").body == before.body
+    for staff in [analyst, clerk, scene.admin()] {
+      expect staff.get("/growers/ann/lots").body == before.body
+    }
+
+    expect analyst.get("/weeks/2027-W09/totals").int_at("stems") == 1_450
+  })
+}
+
+test "the benchmark appears at midnight in UTC, and a withdrawal or a late batch still revises it" {
+  with_server(() => {
+    (clerk, ann) = (open_auction(), sign_up_grower("ann"))
+    load_three_rivals(clerk, "2027-03-01")
+    load_fourth_rival(clerk, "2027-03-01")
+    scene.set_clock("2027-03-01T23:59:59Z")
+    expect ann.get("/growers/ann/lots").json_at("items.0.benchmark") == "null"
+
+    scene.set_clock("2027-03-02T00:00:00Z")
+    of_four = `{"price":0.4794,"premium_percent":4.2954}`
+    expect ann.get("/growers/ann/lots").json_at("items.0.benchmark") == of_four
+
+    expect clerk.delete("/batches/evas").status() == 204
+    expect ann.get("/growers/ann/lots").json_at("items.0.benchmark")
+      == `{"price":0.4389,"premium_percent":13.9138}`
+
+    load(clerk, "evas-again", [sale(650, 0.523, "2027-03-01", "eva", "naomi")])
+    expect ann.get("/growers/ann/lots").json_at("items.0.benchmark") == of_four
+  })
+}

@@ -60,6 +60,12 @@ pub fn open_auction() -> TestClient {
 
 pub fn day(text: Str) -> Day { Date.read(text) else panic("a test's day is a date") }
 
+// The database's clock follows the server's.
+pub fn set_clock(to: Str) {
+  moment = time.parse(to) else panic("a test's time is in RFC 3339")
+  scenarios.move_clock(moment - Moment.from_ms(scenarios.checkpoint().at))
+}
+
 // The first of February 2027 is the Monday of week 5.
 pub fn sale(
   stems: LotStems,
