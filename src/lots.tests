@@ -270,3 +270,19 @@ test "the benchmark appears at midnight in UTC, and a withdrawal or a late batch
     expect ann.get("/growers/ann/lots").json_at("items.0.benchmark") == of_four
   })
 }
+
+// The secret adds a fourth rival today, and a third tomorrow.
+test "no route shows a grower anything of her rivals' sales on a day that isn't over" {
+  set_time_limit(5m)
+  (today, tomorrow) = ("2027-03-01", "2027-03-02")
+  growers: List<market.Code> = ["ann", "bo", "cas", "dirk"]
+  known = growers.map(grower => sale(10, 0.5, today, grower))
+    + growers[..3].map(grower => sale(10, 0.5, tomorrow, grower))
+  secret = [sale(10, 0.7, today, "eva"), sale(10, 0.7, tomorrow, "eva")]
+  two_worlds.run(with_server, worlds => {
+    (clerk, ann) = (open_auction(), sign_up_grower("ann"))
+    load(clerk, "known", known)
+    _ = worlds.secretly(owner: clerk, outsiders: [ann], () => send(clerk, "secret", secret))
+    worlds.also_get(telling_paths + ["/weeks/2027-W09/totals"])
+  })
+}

@@ -251,7 +251,13 @@ fn check_totals(totals: Reply, lots: [Sale], tulips: [Text]) {
 }
 
 // Checks that a query's pages list just the `own` lots, and returns how many have a benchmark.
-fn check_benchmarks(clerk: TestClient, path: Str, own: [Sale], lots: [Sale]) -> Int {
+fn check_benchmarks(
+  clerk: TestClient,
+  path: Str,
+  own: [Sale],
+  lots: [Sale],
+  today: Str = "2027-03-01",
+) -> Int {
   var oldest_first = own.sorted_by(lot => lot.day), shown = 0
   for page in scene.all_pages(clerk, path) {
     for at in 0..page.int_at("items.size") {
@@ -261,7 +267,8 @@ fn check_benchmarks(clerk: TestClient, path: Str, own: [Sale], lots: [Sale]) -> 
         and page.text_at("items.{at}.day") == "{lot.day}"
       rivals = of_grade(lots, grade(lot))
         .filter(other => other.day == lot.day and other.grower != lot.grower)
-      if growers.count(name => rivals.any(rival => rival.grower == name)) < 3 {
+      are_too_few = growers.count(name => rivals.any(rival => rival.grower == name)) < 3
+      if are_too_few or "{lot.day}" >= today {
         expect page.json_at("items.{at}.benchmark") == "null"
         continue
       }
@@ -367,4 +374,37 @@ test "it agrees in a thin market, from every base" (seed: u32, lengths: Lengths)
 
 test "it agrees where several weeks match by passing over others" {
   with_server(() => expect check_thin_market(1, 6) >= 3)
+}
+
+type Hour = Int where 0 <= it <= 23
+
+test "it agrees as the days go by, on pages with lots of yesterday, today and tomorrow" (
+  seed: u32,
+  hour: Hour,
+) {
+  set_time_limit(120s)
+  days: List<Text> = ["2027-02-28", "2027-03-01", "2027-03-02", "2027-03-03"]
+  with_server(() => {
+    var rng = random.new(seed)
+    lots = List.filled_by(60, _ => Sale {
+      ..random_sale(edit rng),
+      day: scene.day(pick(edit rng, days[..3])),
+    })
+
+    clerk = open_auction()
+    load(clerk, "lately", lots)
+    for today in days[1..] {
+      if today != days[1] { scene.set_clock("{today}T{hour.zero_pad(2)}:00:00Z") }
+      for grower in growers {
+        own = lots.filter(lot => lot.grower == grower)
+        _ = check_benchmarks(
+          clerk,
+          "/growers/{grower}/lots?limit={3 + rng.below(12)}",
+          own,
+          lots,
+          today,
+        )
+      }
+    }
+  })
 }
