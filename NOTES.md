@@ -13,6 +13,7 @@
 9. From each listed week to the next, the index moves by just the change that's reported, which comes
    only from products sold in both of the weeks compared.
 10. Choosing a `base` never alters the change of any week after the first that's listed.
+11. Until a day is over, nothing that a grower can read depends on a rival's sales of that day.
 
 ## Other rules that a user would notice
 - A product is a variety, a stem length and a quality. "Mix" means the mix of products, so a shift
@@ -40,6 +41,8 @@
 - An index of over about 900 trillion is shown as null, and the chain goes on.
 - Published figures have four places, and no later week is worked out from a rounded one. A
   contribution may be off by one in its last place, so that they add up.
+- A lot is listed at once, but its `benchmark` is null until its day is over in UTC, whoever asks. It
+  appears at midnight by the database's clock, with no step by a clerk.
 - A rival is a grower, however many lots or accounts they have. The benchmark is weighted by stems,
   and doesn't say how many rivals there were or how much they sold.
 - Asking for a rival's lots gets the same 404 as for a grower that doesn't exist.

@@ -5,6 +5,7 @@ import error
 import json { Json }
 import keys
 import sql { Row }
+import time { Date }
 import server/auth
 import server/db { Tx }
 import server/http { SignedIn }
@@ -152,5 +153,8 @@ pub fn grower_lots(view: GrowerView) -> sql.Rows<Lots> {
   Lots.rows().where("grower = {view.grower}").read_only()
 }
 
-// This includes the rivals' lots, so package.stet lets only lots.stet call it.
-pub fn lots_for_benchmarks(_: GrowerView) -> sql.Rows<Lots> { Lots.rows().read_only() }
+// This includes the rivals' lots, so package.stet lets only lots.stet call it. It leaves out the
+// days that aren't over, when a grower could watch those lots come in one by one.
+pub fn lots_for_benchmarks(_: GrowerView, today: Date) -> sql.Rows<Lots> {
+  Lots.rows().where("day < {today}").read_only()
+}

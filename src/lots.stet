@@ -2,9 +2,11 @@
 import format
 import json { Json }
 import sql { Row }
+import time { Date }
 import server/db { Page, Tx }
 import server/http
 import server/owned
+import server/row
 import server/verbs { Verbs }
 import ./access { Bearer, GrowerView }
 import ./benchmark { Comparison, Supply }
@@ -41,38 +43,51 @@ fn list_lots(
   // The cursor shows these keys, so none of them may depend on a rival's lots.
   page = tx.page<Lot>(rows, "day desc, loaded_at desc, batch desc, number desc", paging.page())
 
-  supplies = supplies_beside(view, edit tx, page.items.map(lot => lot.id))
-  Page { items: with_benchmarks(page.items, supplies), next: page.next }
+  // Every copy shares the database's clock, and this time is never later than the snapshot's.
+  today = time.date(row.required(tx.one<Moment>("select now()")))
+  supplies = supplies_beside(view, edit tx, page.items.map(lot => lot.id), today)
+  Page { items: with_benchmarks(page.items, supplies, today), next: page.next }
 }
 
-fn with_benchmarks(lots: [Lot], supplies: [Supply]) -> List<ComparedLot> {
-  // Each lot gets its own benchmark, from all of its rivals among the supplies.
+fn with_benchmarks(lots: [Lot], supplies: [Supply], today: Date) -> List<ComparedLot> {
+  // Once its day is over, each lot gets its own benchmark, from all of its rivals among the
+  // supplies. Until then it gets none.
   claim result.map(item => item.sale.value) == lots.map(lot => lot.sale)
   claim every item in result {
-    benchmark.is_benchmark(item.benchmark, item.sale.value, supplies)
+    if item.sale.value.day < today {
+      benchmark.is_benchmark(item.benchmark, item.sale.value, supplies)
+    } else {
+      item.benchmark is none
+    }
   }
 
   equivalents = supplies.group_by(supply => (supply.product, supply.day))
   lots.map(lot => {
-    same = equivalents.get((lot.sale.product(), lot.sale.day))
-      else panic("a lot is among its own equivalents")
-    proof benchmark.only_equivalents_count(lot.sale, supplies, same)
-    ComparedLot {
+    var compared = ComparedLot {
       id: lot.public_id(),
       batch: lot.batch,
       sale: format.Flat(lot.sale),
-      benchmark: benchmark.compare(lot.sale, same),
+      benchmark: none,
     }
+
+    if lot.sale.day < today {
+      same = equivalents.get((lot.sale.product(), lot.sale.day))
+        else panic("a lot is among its own equivalents")
+      proof benchmark.only_equivalents_count(lot.sale, supplies, same)
+      compared.benchmark = benchmark.compare(lot.sale, same)
+    }
+
+    compared
   })
 }
 
-// Everyone's sales of these lots' products on their days. Only `benchmark.compare` may be shown
-// them.
-fn supplies_beside(view: GrowerView, edit tx: Tx, ids: [Int]) -> List<Supply> {
+// Everyone's sales of these lots' products on their days, if those are over. Only
+// `benchmark.compare` may be shown them.
+fn supplies_beside(view: GrowerView, edit tx: Tx, ids: [Int], today: Date) -> List<Supply> {
   tx.all<Supply>("""
     select grower, variety, length_cm, quality, day,
       sum(stems) as stems, sum(stems * price) as turnover
-    from {access.lots_for_benchmarks(view)}
+    from {access.lots_for_benchmarks(view, today)}
     where (variety, day, length_cm, quality) in (
       select variety, day, length_cm, quality from {access.grower_lots(view)} where id = any({ids}))
     group by 1, 2, 3, 4, 5
