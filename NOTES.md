@@ -14,6 +14,11 @@
    only from products sold in both of the weeks compared.
 10. Choosing a `base` never alters the change of any week after the first that's listed.
 11. Until a day is over, nothing that a grower can read depends on a rival's sales of that day.
+12. A comparison depends only on the sales in its two periods. If each product sold in both has the
+    same price in both, the change is exactly zero, whatever happened between them.
+13. A comparison's movers add up to exactly its change.
+14. A week's `direct` agrees with its comparison, whatever `base` and `to` are. Where the chain
+    compares the same two weeks, its change agrees too.
 
 ## Other rules that a user would notice
 - A product is a variety, a stem length and a quality. "Mix" means the mix of products, so a shift
@@ -21,10 +26,12 @@
 - Both weeks' turnover weights a product, equally.
 - Three rivals are enough for a benchmark, whatever their shares. If one sold nearly all of the
   stems, it's that rival's price.
-- Growers don't see the index. In a thin market it would give away a withheld benchmark.
+- Growers don't see the index or a comparison. In a thin market either would give away a withheld
+  benchmark.
 - `/healthz` doesn't ask the database, so it stays 200 in an outage while other routes give 503.
 - No week is final. A late batch, a withdrawal or moving a variety to another family revises the
-  index, the totals and the benchmarks at once, and the current week is shown as far as it has gone.
+  index, the comparisons, the totals and the benchmarks at once, and the current week is shown as far
+  as it has gone.
 - All loads wait while a variety is moved, which takes about 25 s for each million of its lots. A load
   that has waited 30 s gets a 503, and can be sent again. If 14 wait on one copy, they hold all of
   its connections and its reads wait too, unless SQL_POOL is raised.
@@ -38,6 +45,16 @@
   and the change, the matched figures, the movers, `entered` and `left` are all against it.
 - If none is found, the week matched nothing. The index stays level, `change_percent` is null, and
   `compared_with` is the last earlier week with sales.
+- A comparison's two periods are linked as two weeks are, and nothing is passed over. They may differ
+  in length, overlap or be the same, and either may be the earlier. If they have no product in common,
+  `change_percent` and `mix_percent` are null, and every product is under `entered` or `left`.
+- `year-before` takes each end of a period to the same week number in the ISO year before, and W53 to
+  W52. So the two runs may differ by a week. A run of one week is written back as that week.
+- A missing or malformed `period`, a malformed `against` or a run that ends before it starts gets a 400
+  that names the field. An empty `against` counts as left out, as an empty `base` does.
+- A week that's sent has to be in the years 1900 to 2999, but `year-before` may reach into 1899.
+- A comparison is a 404 if the family sold nothing in one of its periods. In the index, that week's
+  `direct` is null. The period that a week is compared with may lie before `base` or after `to`.
 - An index of over about 900 trillion is shown as null, and the chain goes on.
 - Published figures have four places, and no later week is worked out from a rounded one. A
   contribution may be off by one in its last place, so that they add up.
