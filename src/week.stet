@@ -2,17 +2,30 @@
 import time { Date }
 import ./market { Day }
 
-pub type Week { pub readonly monday: Day }
+// It needn't begin on a Day, since the year before a week of 1900 is 1899.
+pub type Week { pub readonly monday: Date }
   claim @monday.weekday() == 1
 
-// The first Day is a Monday, so every Day's week begins on one.
 pub fn Week.of(day: Day) -> Week { Week { monday: day.monday() } }
 
 pub fn Week.sunday(self) -> Date { @days_later(6) }
 pub fn Week.next_monday(self) -> Date { @days_later(7) }
 
-fn Week.days_later(self, days: u8) -> Date {
-  @monday.plus_days(days) else panic("dates go far past any Day")
+fn Week.days_later(self, days: Int) -> Date {
+  @monday.plus_days(days) else panic("dates go far beyond any Day")
+}
+
+// The week with the same number in the ISO year before, or W52 for W53.
+pub fn Week.year_before(self) -> Week {
+  (year, number) = @monday.iso_week()
+  monday = monday_of(year - 1, min(number, 52)) else panic("dates go far beyond any Day")
+  Week { monday }
+}
+
+// The fourth of January is always in week 1.
+fn monday_of(year: Int, number: Int) -> Date? {
+  first = try Date.of(year, 1, 4)
+  (try first.plus_days(7 * (number - 1))).monday()
 }
 
 pub Week is Shown {
@@ -28,10 +41,7 @@ pub Week is FromText {
   fn read(text: Str) -> Week? {
     (year, rest) = text.cut_text("-W")
     number = try u8.of(try (try rest).to_int())
-
-    // The fourth of January is always in week 1.
-    first = try Date.of(try year.to_int(), 1, 4)
-    monday = try first.plus_days(7 * (Int(number) - 1) - (first.weekday() - 1))
+    monday = try monday_of(try year.to_int(), number)
     week = Week.of(try Day.of(monday))
 
     // A year that has no week 53 would otherwise run over into the next.

@@ -17,3 +17,13 @@ test "each day is in its week, which reads back" (sold_on: Day) {
   expect week.monday <= sold_on <= week.sunday()
   expect Week.read("{week}") == week
 }
+
+test "a year before each week is the same number in the ISO year before, and W52 for W53" {
+  for year in 1900..=2999 {
+    for number in 1..=53 {
+      week = Week.read("{year}-W{number.zero_pad(2)}") else continue
+      expect "{week.year_before()}"
+        == if number == 53 { "{year - 1}-W52" } else { "{year - 1}-W{number.zero_pad(2)}" }
+    }
+  }
+}
