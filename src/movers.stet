@@ -7,13 +7,13 @@ import ./rounding
 
 pub data Figures is Json { sold: format.Flat<Sold>, average_price: MeanPrice }
 
-spec fn shows(figures: Figures, sales: Sold?) -> Bool {
+pub spec fn shows(figures: Figures, sales: Sold?) -> Bool {
   sales is some(sold)
     and figures.sold.value == sold
     and rounding.is_half_up(figures.average_price.units, 10 * sold.turnover.units, sold.stems)
 }
 
-fn Figures.of(sold: Sold) -> Figures {
+pub fn Figures.of(sold: Sold) -> Figures {
   claim shows(result, sold)
 
   Figures { sold: format.Flat(sold), average_price: sold.mean_price() }
