@@ -31,7 +31,7 @@ fn set_up_grower(name: Str) -> Customer {
   _ = grower.get("/growers/{code}/lots?after={first.text_at("next")}")
   for path in [
     "/weeks/2027-W05/totals", "/families/rose/index?base=2027-W05&to=2027-W06",
-    "/families/rose/index/2027-W06",
+    "/families/rose/index/2027-W06", "/families/rose/comparison?period=2027-W06&against=2027-W05",
   ] {
     _ = analyst.get(path)
   }
@@ -69,6 +69,7 @@ const requests: List<(Role, Text, Text, Text)> = [
   (:analyst, "GET", "/batches", `{}`),
   (:analyst, "GET", "/families/rose/index", `{}`),
   (:analyst, "GET", "/families/rose/index/2027-W05", `{}`),
+  (:analyst, "GET", "/families/rose/comparison?period=2027-W05&against=2027-W05", `{}`),
   (:analyst, "GET", "/weeks/2027-W05/totals", `{}`),
   (:clerk, "PUT", "/families/lily", `{"name":"Lilies"}`),
   (:clerk, "PUT", "/varieties/naomi", `{"name":"Naomi","family":"tulip"}`),

@@ -1,5 +1,6 @@
-// The routes for a family's index. It's worked out from the lots at each request, so a late batch
-// or a withdrawn one shows at once, and there's no second copy to fall out of step.
+// The routes for a family's index and comparisons. They're worked out from the lots at each
+// request, so a late batch or a withdrawn one shows at once, and there's no second copy to fall out
+// of step.
 import error
 import format
 import json { Json }
@@ -11,9 +12,11 @@ import server/verbs { Verbs }
 import ./access { Analyst, Bearer, Lots }
 import ./candidates { Candidates, have_common_product }
 import ./chain { Chain, Point }
+import ./comparison { Comparison, PeriodSales }
 import ./link { WeekSales }
 import ./market { Code, Day, Product, Sold }
 import ./movers { Breakdown }
+import ./period { Against, Period }
 import ./week { Week }
 
 pub fn add_routes(edit router: http.Router<Bearer>) {
@@ -21,6 +24,7 @@ pub fn add_routes(edit router: http.Router<Bearer>) {
   router.with(http.Options { time_limit: 5m, cpu: 60s }, group => {
     group.query("GET /families/:family/index", show_index)
     group.query("GET /families/:family/index/:week", explain_week)
+    group.query("GET /families/:family/comparison", show_comparison)
   })
 }
 
@@ -78,6 +82,25 @@ fn explain_week(analyst: Analyst, edit tx: Tx, family: Code, week: Week) -> Expl
   }
 }
 
+data Periods is http.Query { period: Period, against: Against? = none }
+data FamilyComparison is Json { family: Code, comparison: format.Flat<Comparison> }
+
+fn show_comparison(
+  analyst: Analyst,
+  edit tx: Tx,
+  family: Code,
+  asked: Periods,
+) -> FamilyComparison {
+  lots = family_lots(analyst, edit tx, family)
+  against = (asked.against else :year_before).period_for(asked.period)
+  after = period_sales(edit tx, lots, asked.period)
+    else fail error.not_found("the family sold nothing in `period`")
+  before = period_sales(edit tx, lots, against)
+    else fail error.not_found("the family sold nothing in `against`")
+
+  FamilyComparison { family, comparison: format.Flat(comparison.compare(before, after)) }
+}
+
 // Whether a week matched can depend on any number of earlier ones. But nothing that comes before
 // two neighbors with a product in common affects the later of them, or any week after it. So this
 // goes back to the nearest such pair, which `week` is usually in, and works forward from there.
@@ -118,12 +141,20 @@ fn last_week_before(edit tx: Tx, lots: sql.Rows<Lots>, week: Week) -> Week? {
   )
 }
 
+fn week_sales(edit tx: Tx, lots: sql.Rows<Lots>, week: Week) -> WeekSales {
+  product_sales(edit tx, lots, Period.of(week))
+}
+
+fn period_sales(edit tx: Tx, lots: sql.Rows<Lots>, period: Period) -> PeriodSales? {
+  PeriodSales.of(period, product_sales(edit tx, lots, period))
+}
+
 data ProductSales is Row { product: Product, sold: Sold }
 
-fn week_sales(edit tx: Tx, lots: sql.Rows<Lots>, week: Week) -> WeekSales {
+fn product_sales(edit tx: Tx, lots: sql.Rows<Lots>, period: Period) -> WeekSales {
   rows = tx.all<ProductSales>("""
     select variety, length_cm, quality, sum(stems) as stems, sum(stems * price) as turnover
-    from {lots} where day between {week.monday} and {week.sunday()}
+    from {lots} where day between {period.first.monday} and {period.last.sunday()}
     group by 1, 2, 3 order by 1, 2, 3
     """)
   Map.of(rows, row => (row.product, row.sold))

@@ -6,6 +6,7 @@ import ./market { Percent, Product, Sold }
 
 pub const one = 1_000_000_000_000
 
+// A run of weeks is summed and linked as if it were one.
 pub type WeekSales = Map<Product, Sold>
 
 pub data Match { product: Product, before: Sold, after: Sold }

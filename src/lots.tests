@@ -152,12 +152,23 @@ const telling_paths: List<Text> = [
   "/weeks/2027-W05/totals",
   "/families/rose/index",
   "/families/rose/index/2027-W06",
+  "/families/rose/comparison?period=2027-W06&against=2027-W05",
 ]
 
+// For each route, those tests take a request that worked, and try every combination of the scene's
+// words in its inputs. So this sends a comparison that works without `against`, which would be a
+// third input and make them take some 60 times as long.
+fn open_with_history() -> TestClient {
+  clerk = open_auction()
+  load(clerk, "history", [sale(10, 0.5, "2025-01-27", "eva"), sale(10, 0.5, "2026-01-26", "eva")])
+  expect clerk.get("/families/rose/comparison?period=2026-W05").status() == 200
+  clerk
+}
+
 test "no route shows a grower any trace of what two rivals sold" {
-  set_time_limit(5m)
+  set_time_limit(10m)
   two_worlds.run(with_server, worlds => {
-    (clerk, ann) = (open_auction(), sign_up_grower("ann"))
+    (clerk, ann) = (open_with_history(), sign_up_grower("ann"))
     load(clerk, "known", [sale(10, 0.45), sale(10, 0.5, on: "2027-02-08")])
     rivals = [sale(100, 0.3, grower: "bo"), sale(100, 0.4, grower: "cas")]
     _ = worlds.secretly(
@@ -170,9 +181,9 @@ test "no route shows a grower any trace of what two rivals sold" {
 }
 
 test "nor do the ids or cursors of her lots that were loaded among and after theirs" {
-  set_time_limit(5m)
+  set_time_limit(10m)
   two_worlds.run(with_server, worlds => {
-    (clerk, ann) = (open_auction(), sign_up_grower("ann"))
+    (clerk, ann) = (open_with_history(), sign_up_grower("ann"))
     (first, last) = (sale(10, 0.45), sale(20, 0.5))
     _ = worlds.secretly_either(
       owner: clerk,
@@ -192,7 +203,7 @@ test "nor do the ids or cursors of her lots that were loaded among and after the
 
 // Both markets average 0.50 a stem. They differ in rivals, lots, stems, turnover and spread.
 test "a benchmark that's shown doesn't tell how many rivals there were, or how much they sold" {
-  set_time_limit(5m)
+  set_time_limit(10m)
   few = [
     sale(100, 0.3, grower: "bo"),
     sale(100, 0.4, grower: "cas"),
@@ -206,7 +217,7 @@ test "a benchmark that's shown doesn't tell how many rivals there were, or how m
     sale(500, 0.6, grower: "eva"),
   ]
   two_worlds.run(with_server, worlds => {
-    (clerk, ann) = (open_auction(), sign_up_grower("ann"))
+    (clerk, ann) = (open_with_history(), sign_up_grower("ann"))
     _ = worlds.secretly_either(
       owner: clerk,
       outsiders: [ann],
@@ -273,14 +284,14 @@ test "the benchmark appears at midnight in UTC, and a withdrawal or a late batch
 
 // The secret adds a fourth rival today, and a third tomorrow.
 test "no route shows a grower anything of her rivals' sales on a day that isn't over" {
-  set_time_limit(5m)
+  set_time_limit(10m)
   (today, tomorrow) = ("2027-03-01", "2027-03-02")
   growers: List<market.Code> = ["ann", "bo", "cas", "dirk"]
   known = growers.map(grower => sale(10, 0.5, today, grower))
     + growers[..3].map(grower => sale(10, 0.5, tomorrow, grower))
   secret = [sale(10, 0.7, today, "eva"), sale(10, 0.7, tomorrow, "eva")]
   two_worlds.run(with_server, worlds => {
-    (clerk, ann) = (open_auction(), sign_up_grower("ann"))
+    (clerk, ann) = (open_with_history(), sign_up_grower("ann"))
     load(clerk, "known", known)
     _ = worlds.secretly(owner: clerk, outsiders: [ann], () => send(clerk, "secret", secret))
     worlds.also_get(telling_paths + ["/weeks/2027-W09/totals"])
