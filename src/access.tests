@@ -30,7 +30,7 @@ fn set_up_grower(name: Str) -> Customer {
   first = grower.get("/growers/{code}/lots?limit=1")
   _ = grower.get("/growers/{code}/lots?after={first.text_at("next")}")
   for path in [
-    "/weeks/2027-W05/totals", "/families/rose/index?base=2027-W05&to=2027-W06",
+    "/weeks/2027-W05/totals", "/families/rose/index?base=2027-W05&to=2027-W06&against=2027-W05",
     "/families/rose/index/2027-W06", "/families/rose/comparison?period=2027-W06&against=2027-W05",
   ] {
     _ = analyst.get(path)

@@ -112,3 +112,31 @@ pub fn compare(before: PeriodSales, after: PeriodSales) -> Comparison {
     breakdown: format.Flat(movers.break_down(before.products, after.products)),
   }
 }
+
+// What the index shows of a week's comparison. `matched_percent` is the week's own.
+pub data Direct {
+  against: Period,
+  change_percent: Percent?,
+  mix_percent: Percent?,
+  matched_percent: Percent,
+}
+
+pub Direct is Json { writes_null = true }
+
+pub fn Direct.of(before: PeriodSales, after: PeriodSales) -> Direct {
+  claim {
+    full = compare(before, after)
+    result.against == full.against
+      and result.change_percent == full.breakdown.value.change_percent
+      and result.mix_percent == full.mix_percent
+      and result.matched_percent == full.after.matched_percent
+  }
+
+  step = Link.between(before.products, after.products)
+  Direct {
+    against: before.period,
+    change_percent: step.change_percent(),
+    mix_percent: mix_percent(before.total, after.total, step),
+    matched_percent: matched_percent(after, before),
+  }
+}

@@ -12,7 +12,7 @@ import server/verbs { Verbs }
 import ./access { Analyst, Bearer, Lots }
 import ./candidates { Candidates, have_common_product }
 import ./chain { Chain, Point }
-import ./comparison { Comparison, PeriodSales }
+import ./comparison { Comparison, Direct, PeriodSales }
 import ./link { WeekSales }
 import ./market { Code, Day, Product, Sold }
 import ./movers { Breakdown }
@@ -29,11 +29,18 @@ pub fn add_routes(edit router: http.Router<Bearer>) {
 }
 
 // The index is 100 in the first week that has sales, from `base` on.
-data Span is http.Query { base: Week? = none, to: Week? = none }
-data Series is Json { family: Code, weeks: List<Point> }
+data Span is http.Query { base: Week? = none, to: Week? = none, against: Against? = none }
+data Series is Json { family: Code, weeks: List<Listed> }
+
+// `direct` is left out unless there's an `against`, and is null if nothing was sold in its period.
+data Listed { point: format.Flat<Point>, direct: Direct?? }
+Listed is Json { writes_null = true }
 
 fn show_index(analyst: Analyst, edit tx: Tx, family: Code, span: Span) -> Series {
   var lots = family_lots(analyst, edit tx, family)
+
+  // This has all of the lots, since a week may be compared with a period after `to`.
+  var yardstick = Yardstick { lots, against: span.against }
   if span.to is some(to) {
     error.check((span.base else to).monday <= to.monday, "`to` is before `base`")
     lots = lots.where("day <= {to.sunday()}")
@@ -46,16 +53,49 @@ fn show_index(analyst: Analyst, edit tx: Tx, family: Code, span: Span) -> Series
   // The base is compared with none, but a later week may pass over it to those before.
   var candidates = candidates_for(edit tx, lots, base, base_sales), unlinked = Chain.new()
   candidates.add(base, base_sales)
-  var series = Chain.new(candidates), weeks: List<Point> = [unlinked.add(base, base_sales)]
+  var series = Chain.new(candidates)
+  var weeks: List<Listed> = [list_week(edit tx, edit unlinked, edit yardstick, base, base_sales)]
 
-  // Only the candidates' products are kept in memory, however long the history is.
+  // Only the candidates' and the yardstick's products stay in memory, however long the history is.
   var next = first_week(edit tx, lots, base.next_monday())
   while next is some(week) {
-    weeks.push(series.add(week, week_sales(edit tx, lots, week)))
+    sales = week_sales(edit tx, lots, week)
+    weeks.push(list_week(edit tx, edit series, edit yardstick, week, sales))
     next = first_week(edit tx, lots, week.next_monday())
   }
 
   Series { family, weeks }
+}
+
+fn list_week(
+  edit tx: Tx,
+  edit chain: Chain,
+  edit yardstick: Yardstick,
+  week: Week,
+  take sales: WeekSales,
+) -> Listed {
+  direct = yardstick.direct(edit tx, week, sales)
+  Listed { point: format.Flat(chain.add(week, sales)), direct }
+}
+
+// What the listed weeks are compared with directly. It keeps the last period's sales, so that a
+// fixed period is read only once.
+type Yardstick {
+  lots: sql.Rows<Lots>,
+  against: Against?,
+  period: Period? = none,
+  sales: PeriodSales? = none,
+}
+
+fn Yardstick.direct(edit self, edit tx: Tx, week: Week, sales: WeekSales) -> Direct?? {
+  period = (try @against).period_for(Period.of(week))
+  if @period != period {
+    @period = period
+    @sales = period_sales(edit tx, @lots, period)
+  }
+
+  after = PeriodSales.of(Period.of(week), sales) else panic("a listed week has sales")
+  some(@sales.map(before => Direct.of(before, after)))
 }
 
 data Explanation {
