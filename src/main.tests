@@ -26,8 +26,8 @@ fn pick<T: Copy + Owned>(edit rng: random.Rng, choices: [T]) -> T {
 }
 
 // Most are of a common rose, so that some lots have three rivals and some products have no match.
-fn random_sale(edit rng: random.Rng) -> Sale {
-  (_, monday, sunday) = pick(edit rng, weeks)
+fn random_sale(edit rng: random.Rng, calendar: Calendar = weeks) -> Sale {
+  (_, monday, sunday) = pick(edit rng, calendar)
   sale(
     1 + rng.below(5_000),
     Price(market.Euros.units(50 + rng.below(2_000))),
@@ -76,6 +76,12 @@ fn effects(before: [Sale], after: [Sale]) -> Map<Text, Effect> {
   })
 }
 
+fn price_ratio(matched: Map<Text, Effect>) -> F64 {
+  var ratio = 1.0
+  for _, effect in matched { ratio *= effect.factor }
+  ratio
+}
+
 // Figures have four places. A contribution is the difference of two that were rounded.
 fn shows(reply: Reply, path: Str, exact: F64, roundings: F64 = 1.0) -> Bool {
   reply.json_at(path).to_float() is some(shown) and (shown - exact).abs() <= roundings * 0.000051
@@ -114,9 +120,7 @@ fn check_index(clerk: TestClient, family: Str, lots: [Sale], calendar: Calendar)
 
     if history.last() is some(last) and last.lots != before { passing += 1 }
     matched = effects(before, after)
-    var ratio = 1.0
-    for _, effect in matched { ratio *= effect.factor }
-    level *= ratio
+    level *= price_ratio(matched)
     point = "weeks.{history.size}"
     expect series.text_at("{point}.week") == week
     expect series.json_at("{point}.compared_with") == compared_with
@@ -127,24 +131,8 @@ fn check_index(clerk: TestClient, family: Str, lots: [Sale], calendar: Calendar)
 
     expect why.json_at("compared_with") == compared_with
     expect why.json_at("change_percent") == series.json_at("{point}.change_percent")
-    expect (why.json_at("change_percent") == "null") == matched.is_empty()
-    expect matched.is_empty() or shows(why, "change_percent", 100.0 * (ratio - 1.0))
-    expect why.int_at("movers.size") == matched.size
-    stretch = if (ratio - 1.0).abs() < 1e-9 { 1.0 } else { (ratio - 1.0) / ratio.ln() }
-    for at in 0..matched.size {
-      name = grade_at(why, "movers.{at}")
-      effect = matched.get(name) else panic("an unmatched product is a mover")
-      expect shows(why, "movers.{at}.contribution", 100.0 * stretch * effect.factor.ln(), 2.0)
-      expect shows(why, "movers.{at}.weight_percent", 100.0 * effect.weight)
-      check_figures(why, "movers.{at}.before", of_grade(before, name))
-      check_figures(why, "movers.{at}.after", of_grade(after, name))
-    }
-
-    check_unmatched(why, "entered", after.filter(lot => not matched.has(grade(lot))))
-    check_unmatched(why, "left", before.filter(lot => not matched.has(grade(lot))))
+    check_breakdown(why, before, after)
     expect stems_in(why, "movers", "after.stems") == series.int_at("{point}.matched_stems")
-    expect stems_in(why, "movers", "after.stems") + stems_in(why, "entered") == stems(after)
-    expect stems_in(why, "movers", "before.stems") + stems_in(why, "left") == stems(before)
     history.push(Traded { week, lots: after, has_matched: not matched.is_empty(), level })
   }
 
@@ -154,6 +142,29 @@ fn check_index(clerk: TestClient, family: Str, lots: [Sale], calendar: Calendar)
   }
 
   passing
+}
+
+// The part that a page of movers and a comparison have in common.
+fn check_breakdown(why: Reply, before: [Sale], after: [Sale]) {
+  matched = effects(before, after)
+  ratio = price_ratio(matched)
+  expect (why.json_at("change_percent") == "null") == matched.is_empty()
+  expect matched.is_empty() or shows(why, "change_percent", 100.0 * (ratio - 1.0))
+  expect why.int_at("movers.size") == matched.size
+  stretch = if (ratio - 1.0).abs() < 1e-9 { 1.0 } else { (ratio - 1.0) / ratio.ln() }
+  for at in 0..matched.size {
+    name = grade_at(why, "movers.{at}")
+    effect = matched.get(name) else panic("an unmatched product is a mover")
+    expect shows(why, "movers.{at}.contribution", 100.0 * stretch * effect.factor.ln(), 2.0)
+    expect shows(why, "movers.{at}.weight_percent", 100.0 * effect.weight)
+    check_figures(why, "movers.{at}.before", of_grade(before, name))
+    check_figures(why, "movers.{at}.after", of_grade(after, name))
+  }
+
+  check_unmatched(why, "entered", after.filter(lot => not matched.has(grade(lot))))
+  check_unmatched(why, "left", before.filter(lot => not matched.has(grade(lot))))
+  expect stems_in(why, "movers", "after.stems") + stems_in(why, "entered") == stems(after)
+  expect stems_in(why, "movers", "before.stems") + stems_in(why, "left") == stems(before)
 }
 
 // A base only rescales the `whole` index, apart from the first week that's listed.
@@ -374,6 +385,152 @@ test "it agrees in a thin market, from every base" (seed: u32, lengths: Lengths)
 
 test "it agrees where several weeks match by passing over others" {
   with_server(() => expect check_thin_market(1, 6) >= 3)
+}
+
+// Two new years, of which only the second has a week 53.
+const new_years: Calendar = [
+  ("2025-W51", "2025-12-15", "2025-12-21"),
+  ("2025-W52", "2025-12-22", "2025-12-28"),
+  ("2026-W01", "2025-12-29", "2026-01-04"),
+  ("2026-W51", "2026-12-14", "2026-12-20"),
+  ("2026-W52", "2026-12-21", "2026-12-27"),
+  ("2026-W53", "2026-12-28", "2027-01-03"),
+  ("2027-W01", "2027-01-04", "2027-01-10"),
+]
+
+// The names of a period's ends, which sort as the weeks do.
+data Run { first: Text, last: Text }
+
+fn random_run(edit rng: random.Rng) -> Run {
+  ends = [pick(edit rng, new_years).0, pick(edit rng, new_years).0].sorted()
+  Run { first: ends[0], last: ends[if rng.below(3) == 0 { 0 } else { 1 }] }
+}
+
+fn Run.name(self) -> Text {
+  if @first == @last { @first } else { "{@first}..{@last}" }
+}
+
+fn Run.lots(self, lots: [Sale]) -> List<Sale> {
+  new_years
+    .filter(((week, _, _)) => @first <= week <= @last)
+    .flat_map(((_, monday, sunday)) => between(lots, monday, sunday))
+}
+
+fn Run.year_before(self) -> Run {
+  ends = [@first, @last].map(week => {
+    year = week[..4].to_int() else panic("a week begins with its year")
+    "{year - 1}{week[4..].replace("W53", "W52")}"
+  })
+
+  Run { first: ends[0], last: ends[1] }
+}
+
+// `lots` are the family's. Returns whether both periods had sales.
+fn check_comparison(reply: Reply, lots: [Sale], period: Run, against: Run) -> Bool {
+  (before, after) = (against.lots(lots), period.lots(lots))
+  have_sales = not before.is_empty() and not after.is_empty()
+  expect reply.status() == if have_sales { 200 } else { 404 }
+  if not have_sales { return false }
+
+  expect reply.text_at("period") == period.name() and reply.text_at("against") == against.name()
+  check_breakdown(reply, before, after)
+  matched = effects(before, after)
+  for (side, sold) in [("before", before), ("after", after)] {
+    check_figures(reply, side, sold)
+    share = turnover(sold.filter(lot => matched.has(grade(lot)))) / turnover(sold)
+    expect shows(reply, "{side}.matched_percent", 100.0 * share)
+  }
+
+  mix = mean_price(after) / mean_price(before) / price_ratio(matched)
+  expect (reply.json_at("mix_percent") == "null") == matched.is_empty()
+  expect matched.is_empty() or shows(reply, "mix_percent", 100.0 * (mix - 1.0))
+  true
+}
+
+// Checks each week's `direct` against its comparison, and that against the model. `fixed` is none
+// for a year before. Returns how many weeks had one.
+fn check_directs(clerk: TestClient, family: Str, lots: [Sale], span: Str, fixed: Run?) -> Int {
+  against = fixed.map(run => run.name()) else "year-before"
+  plain = clerk.get("/families/{family}/index?{span}")
+  series = clerk.get("/families/{family}/index?{span}&against={against}")
+  expect series.int_at("weeks.size") == plain.int_at("weeks.size")
+  var found = 0
+  for at in 0..plain.int_at("weeks.size") {
+    (point, direct) = ("weeks.{at}", "weeks.{at}.direct")
+    expect series.json_at(point)
+      == plain.json_at(point).replace(`}`, `,"direct":` + series.json_at(direct) + `}`)
+
+    week = Run { first: plain.text_at("{point}.week"), last: plain.text_at("{point}.week") }
+    full = clerk.get("/families/{family}/comparison?period={week.name()}&against={against}")
+    if not check_comparison(full, lots, week, fixed else week.year_before()) {
+      expect series.json_at(direct) == "null"
+      continue
+    }
+
+    for field in ["against", "change_percent", "mix_percent"] {
+      expect series.json_at("{direct}.{field}") == full.json_at(field)
+    }
+
+    expect series.json_at("{direct}.matched_percent") == full.json_at("after.matched_percent")
+    if plain.json_at("{point}.compared_with") == full.json_at("against") {
+      expect plain.json_at("{point}.change_percent") == full.json_at("change_percent")
+    }
+
+    found += 1
+  }
+
+  found
+}
+
+// Compares random periods before and after a withdrawal and a variety's move.
+fn check_random_periods(seed: Int, batch_size: Int) {
+  var rng = random.new(seed)
+  clerk = open_auction()
+  batches =
+    List.filled_by(2, _ => List.filled_by(batch_size, _ => random_sale(edit rng, new_years)))
+  for at, sales in batches { load(clerk, "batch-{at}", sales) }
+
+  var lots = batches[0] + batches[1]
+  var tulips: List<Text> = ["strong-gold"]
+  for is_revised in [false, true] {
+    if is_revised {
+      expect clerk.delete("/batches/batch-1").status() == 204
+      expect clerk.put("/varieties/naomi", `{"name":"Naomi","family":"tulip"}`).status() == 204
+      lots = batches[0]
+      tulips.push("naomi")
+    }
+
+    family = if rng.below(3) == 0 { "tulip" } else { "rose" }
+    own = lots.filter(lot => family_of(lot, tulips) == family)
+    (period, against, span) = (random_run(edit rng), random_run(edit rng), random_run(edit rng))
+    path = "/families/{family}/comparison?period={period.first}..{period.last}"
+    _ = check_comparison(clerk.get(path), own, period, period.year_before())
+    _ = check_comparison(clerk.get("{path}&against={against.name()}"), own, period, against)
+    fixed = if rng.below(2) == 0 { some(against) } else { none }
+    _ = check_directs(clerk, family, own, "base={span.first}&to={span.last}", fixed)
+  }
+}
+
+test "it agrees on comparisons of any two periods, from any span of the index" (
+  seed: u32,
+  batch_size: BatchSize,
+) {
+  set_time_limit(120s)
+  with_server(() => check_random_periods(seed, batch_size))
+}
+
+test "it agrees on every week of a busy market, against a year before and against each week" {
+  with_server(() => {
+    var rng = random.new(1)
+    lots = List.filled_by(100, _ => random_sale(edit rng, new_years))
+    roses = lots.filter(lot => lot.variety != "strong-gold")
+    clerk = open_auction()
+    load(clerk, "busy", lots)
+    expect check_directs(clerk, "rose", roses, "", none) == 4
+    for (week, _, _) in new_years {
+      expect check_directs(clerk, "rose", roses, "", Run { first: week, last: week }) == 7
+    }
+  })
 }
 
 type Hour = Int where 0 <= it <= 23
