@@ -14,6 +14,7 @@ WEEKS = int(os.environ.get("WEEKS", 3))
 DAYS_A_WEEK, LOTS_A_DAY = 5, 10_000
 GROWERS, VARIETIES = 200, 400
 FIRST_MONDAY = datetime.date(2024, 1, 1)
+EVER = "2024-W01..2999-W52"
 
 
 def sales_of(day):
@@ -60,7 +61,12 @@ with server() as admin, server(copy=1) as other_copy:
     with timed(f"loading {len(days) * LOTS_A_DAY} lots"), ThreadPoolExecutor(4) as pool:
         loads = [pool.submit(load, day, client) for day in days for client in clerks]
         while not loads[2 * DAYS_A_WEEK].done():
-            check_levels(analyst.get("/weeks/2024-W01/totals"))
+            totals = analyst.get("/weeks/2024-W01/totals")
+            check_levels(totals)
+            if totals["stems"] > 0:
+                # Both sides are read at one moment, even while their lots are being loaded.
+                found = analyst.get(f"/families/rose/comparison?period={EVER}&against={EVER}")
+                assert found["before"] == found["after"]
         batches = [each.result() for each in loads]
     assert batches[0::2] == batches[1::2]
 
@@ -73,6 +79,11 @@ with server() as admin, server(copy=1) as other_copy:
     with timed("the movers"):
         why = analyst.get(f"/families/rose/index/{weeks[-1]['week']}")
     assert why["movers"] and all(mover["contribution"] == 0 for mover in why["movers"])
+
+    with timed("each week against all of them"):
+        directs = [week["direct"] for week in analyst.get(f"/families/rose/index?against={EVER}")["weeks"]]
+    assert [direct["change_percent"] for direct in directs] == [0] * WEEKS
+    assert directs[0]["mix_percent"] < 0 < directs[-1]["mix_percent"]
 
     with timed("a week's totals"):
         totals = analyst.get(f"/weeks/{weeks[-1]['week']}/totals")

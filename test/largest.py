@@ -7,6 +7,7 @@ from auction import server, timed
 
 MAX_SALES, MAX_STEMS, MAX_PRICE = 10_000, 1_000_000, 1_000
 FAMILY, VARIETY, GROWER = "f" * 40, "v" * 40, "g" * 40
+ALL_TIME = "1900-W01..2999-W52"
 
 
 def sales(count, day, price):
@@ -42,6 +43,11 @@ with server() as admin:
         why = admin.get(f"/families/{FAMILY}/index/2024-W02")
     assert sum(mover["contribution"] for mover in why["movers"]) == weeks[1]["change_percent"]
 
+    with timed("a comparison"):
+        found = admin.get(f"/families/{FAMILY}/comparison?period=2024-W02&against=2024-W01")
+    assert found["movers"] == why["movers"] and found["change_percent"] == why["change_percent"]
+    assert found["mix_percent"] == 0 and found["after"]["matched_percent"] == 100
+
     with timed("a page of lots"):
         assert len(admin.get(f"/growers/{GROWER}/lots")["items"]) == 200
 
@@ -58,6 +64,9 @@ with server() as admin:
     with timed("an index since 1900"):
         weeks = admin.get("/families/old/index")["weeks"]
     assert [week["index"] for week in weeks] == [100, 300] * 3_250
+    with timed("each of its weeks against a year before"):
+        weeks = admin.get("/families/old/index?against=year-before")["weeks"]
+    assert [week["direct"] is None for week in weeks] == [True] * 52 + [False] * 6_448
 
     # No two of these weeks have a product in common until the last, which passes over all the rest.
     admin.put("/families/odd", name="F")
@@ -77,6 +86,14 @@ with server() as admin:
     with timed("its last movers"):
         why = admin.get(f"/families/odd/index/{weeks[-1]['week']}")
     assert (why["compared_with"], why["change_percent"]) == ("1900-W01", 200)
+
+    # The first product's price over all time is 0.50, and the others have had only one.
+    with timed("each of its weeks against all time"):
+        weeks = admin.get(f"/families/odd/index?against={ALL_TIME}")["weeks"]
+    assert [week["direct"]["change_percent"] for week in weeks] == [-50] + [0] * 6_498 + [50]
+    with timed("all time against a year before"):
+        found = admin.get(f"/families/odd/comparison?period={ALL_TIME}")
+    assert (len(found["movers"]), found["change_percent"]) == (6_499, 0)
 
     growers = [f"grower-{number}" for number in range(3_000)]
     for grower in growers:
