@@ -69,9 +69,15 @@ fn matches(before: WeekSales, after: WeekSales) -> List<Match> {
     result.count(found => found.product == product) == if after.has(product) { 1 } else { 0 }
   }
 
+  // The index may link each of its weeks with one long period, so it's `after` that's walked.
   var found = List<Match>()
-  for product, earlier in before {
-    if after.get(product) is some(later) {
+  for product, later in after {
+    invariant every other: Product {
+      found.count(each => each.product == other)
+        == if before.has(other) and after.has(other) and not _rest.has(other) { 1 } else { 0 }
+    }
+
+    if before.get(product) is some(earlier) {
       found.push(Match { product, before: earlier, after: later })
     }
   }
