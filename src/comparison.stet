@@ -29,18 +29,21 @@ pub fn PeriodSales.of(period: Period, take products: WeekSales) -> PeriodSales? 
 
 // Whether `percent` is the share of the turnover of `sales` that's from products in `other` too.
 spec fn is_matched_share(percent: Percent, sales: PeriodSales, other: PeriodSales) -> Bool {
-  matched = sales.products.entry_list()
-    .filter(entry => other.products.has(entry.key))
-    .sum(entry => entry.value.turnover.units)
+  matched = sales.products.entry_list().sum(entry => {
+    if other.products.has(entry.key) { entry.value.turnover.units } else { 0 }
+  })
+
   rounding.is_half_up(percent.units, 1_000_000 * matched, sales.total.turnover.units)
 }
 
 fn matched_percent(sales: PeriodSales, other: PeriodSales) -> Percent {
   claim is_matched_share(result, sales, other)
 
-  matched = sales.products
-    .filter_map((product, sold) => if other.products.has(product) { sold } else { none })
-    .sum(sold => sold.turnover.units)
+  var matched = 0
+  for product, sold in sales.products {
+    if other.products.has(product) { matched += sold.turnover.units }
+  }
+
   Percent(100).mul_div(matched, sales.total.turnover.units, :half_up)
     else panic("a part is at most the whole")
 }
@@ -124,13 +127,8 @@ pub data Direct {
 pub Direct is Json { writes_null = true }
 
 pub fn Direct.of(before: PeriodSales, after: PeriodSales) -> Direct {
-  claim {
-    full = compare(before, after)
-    result.against == full.against
-      and result.change_percent == full.breakdown.value.change_percent
-      and result.mix_percent == full.mix_percent
-      and result.matched_percent == full.after.matched_percent
-  }
+  // This is what `Chain.add` reports, where it compares the same two weeks.
+  claim result.change_percent == Link.between(before.products, after.products).change_percent()
 
   step = Link.between(before.products, after.products)
   Direct {
@@ -139,4 +137,15 @@ pub fn Direct.of(before: PeriodSales, after: PeriodSales) -> Direct {
     mix_percent: mix_percent(before.total, after.total, step),
     matched_percent: matched_percent(after, before),
   }
+}
+
+// A week's `direct` agrees with its comparison. This is only for the proof.
+pub fn direct_agrees(before: PeriodSales, after: PeriodSales) -> Bool {
+  claim result
+
+  (direct, full) = (Direct.of(before, after), compare(before, after))
+  direct.against == full.against
+    and direct.change_percent == full.breakdown.value.change_percent
+    and direct.mix_percent == full.mix_percent
+    and direct.matched_percent == full.after.matched_percent
 }
