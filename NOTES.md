@@ -19,6 +19,9 @@
 13. A comparison's movers add up to exactly its change.
 14. A week's `direct` agrees with its comparison, whatever `base` and `to` are. Where the chain
     compares the same two weeks, its change agrees too.
+15. My summary's lots, stems and turnover are exactly those of my list of lots with the same filters.
+16. If every compared lot sold at exactly its rivals' mean price, my premium is exactly zero, whatever
+    mix I sold.
 
 ## Other rules that a user would notice
 - A product is a variety, a stem length and a quality. "Mix" means the mix of products, so a shift
@@ -30,8 +33,8 @@
   benchmark.
 - `/healthz` doesn't ask the database, so it stays 200 in an outage while other routes give 503.
 - No week is final. A late batch, a withdrawal or moving a variety to another family revises the
-  index, the comparisons, the totals and the benchmarks at once, and the current week is shown as far
-  as it has gone.
+  index, the comparisons, the totals, the benchmarks and the summaries at once, and the current week
+  is shown as far as it has gone.
 - All loads wait while a variety is moved, which takes about 25 s for each million of its lots. A load
   that has waited 30 s gets a 503, and can be sent again. If 14 wait on one copy, they hold all of
   its connections and its reads wait too, unless SQL_POOL is raised.
@@ -62,7 +65,11 @@
   appears at midnight by the database's clock, with no step by a clerk.
 - A rival is a grower, however many lots or accounts they have. The benchmark is weighted by stems,
   and doesn't say how many rivals there were or how much they sold.
-- Asking for a rival's lots gets the same 404 as for a grower that doesn't exist.
+- A summary compares just the lots that have a `benchmark` in the list, whoever asks. So it doesn't
+  compare one with only one or two rivals, or one whose day isn't over (rules 4, 5 and 11).
+- A summary's premium is rounded once, and a tie goes to the even digit, as a lot's does. It ignores
+  `limit` and `after`.
+- Asking for a rival's lots or summary gets the same 404 as for a grower that doesn't exist.
 - A lot's `id` is its batch, its grower and its number among that grower's lots in the batch, as in
   `monday/ann/2`. It never changes. Within a day, the lot that was loaded last is listed first.
 - Growers see the references of the batches that their lots came in, so a clerk shouldn't put anything
