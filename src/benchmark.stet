@@ -11,25 +11,31 @@ const min_rivals = 3
 // What one grower sold of one product on one day.
 pub data Supply is Row { grower: Code, product: Product, day: Date, sold: Sold }
 
+pub fn Supply.of(lot: Sale) -> Supply {
+  claim result.grower == lot.grower and result.day == lot.day
+  claim result.product.variety == lot.variety
+    and result.product.length_cm == lot.length_cm
+    and result.product.quality == lot.quality
+
+  sold = Sold { stems: lot.stems, turnover: lot.price * lot.stems }
+  Supply { grower: lot.grower, product: lot.product(), day: lot.day, sold }
+}
+
 // All that a grower learns of their rivals. It leaves out how many there were and how much they
 // sold, which would help to work out one of their prices.
 pub data Comparison is Json { price: MeanPrice, premium_percent: Percent }
 
-spec fn competes(other: Supply, lot: Sale) -> Bool {
-  other.grower != lot.grower
-    and other.day == lot.day
-    and other.product.variety == lot.variety
-    and other.product.length_cm == lot.length_cm
-    and other.product.quality == lot.quality
+spec fn competes(other: Supply, own: Supply) -> Bool {
+  other.grower != own.grower and other.day == own.day and other.product == own.product
 }
 
-spec fn has_three_rivals(lot: Sale, supplies: [Supply]) -> Bool {
+spec fn has_three_rivals(own: Supply, supplies: [Supply]) -> Bool {
   any a in supplies {
     any b in supplies {
       any c in supplies {
-        competes(a, lot)
-          and competes(b, lot)
-          and competes(c, lot)
+        competes(a, own)
+          and competes(b, own)
+          and competes(c, own)
           and a.grower != b.grower
           and a.grower != c.grower
           and b.grower != c.grower
@@ -38,12 +44,12 @@ spec fn has_three_rivals(lot: Sale, supplies: [Supply]) -> Bool {
   }
 }
 
-spec fn rival_stems(lot: Sale, supplies: [Supply]) -> Int {
-  supplies.filter(other => competes(other, lot)).sum(other => other.sold.stems)
+spec fn rival_stems(own: Supply, supplies: [Supply]) -> Int {
+  supplies.filter(other => competes(other, own)).sum(other => other.sold.stems)
 }
 
-spec fn rival_turnover(lot: Sale, supplies: [Supply]) -> Int {
-  supplies.filter(other => competes(other, lot)).sum(other => other.sold.turnover.units)
+spec fn rival_turnover(own: Supply, supplies: [Supply]) -> Int {
+  supplies.filter(other => competes(other, own)).sum(other => other.sold.turnover.units)
 }
 
 // The lot's `price` and the rivals' `turnover` are in thousandths of a euro.
@@ -57,9 +63,10 @@ spec fn is_right(shown: Comparison, price: Int, stems: Int, turnover: Int) -> Bo
 // It's shown exactly when there are three rivals. Its figures come from their equivalent lots
 // alone, and are right to their last digit.
 pub spec fn is_benchmark(benchmark: Comparison?, lot: Sale, supplies: [Supply]) -> Bool {
-  (benchmark is not none) == has_three_rivals(lot, supplies)
+  own = Supply.of(lot)
+  (benchmark is not none) == has_three_rivals(own, supplies)
     and if benchmark is some(shown) {
-      is_right(shown, lot.price.units, rival_stems(lot, supplies), rival_turnover(lot, supplies))
+      is_right(shown, lot.price.units, rival_stems(own, supplies), rival_turnover(own, supplies))
     }
 }
 
@@ -67,50 +74,59 @@ pub spec fn is_benchmark(benchmark: Comparison?, lot: Sale, supplies: [Supply]) 
 pub fn compare(lot: Sale, supplies: [Supply]) -> Comparison? {
   claim is_benchmark(result, lot, supplies)
 
-  product = lot.product()
-  rivals = supplies.filter(
-    other => other.grower != lot.grower and other.product == product and other.day == lot.day
-  )
-  prove rivals == supplies.filter(other => competes(other, lot))
-  if not are_enough(rivals) { return none }
-
-  sold = market.total(rivals.map(rival => rival.sold)) else panic("there are rivals")
-  prove sold.stems == rival_stems(lot, supplies)
-    and sold.turnover.units == rival_turnover(lot, supplies)
+  sold = try sold_by_rivals(Supply.of(lot), supplies)
   Comparison { price: sold.mean_price(), premium_percent: premium(lot.price, sold) }
 }
 
-// So `compare` needn't be given other products or days.
-pub proof fn only_equivalents_count(lot: Sale, supplies: [Supply], same: [Supply]) {
-  require same == supplies.filter(other => (other.product, other.day) == (lot.product(), lot.day))
-
-  claim every benchmark: Comparison? {
-    is_benchmark(benchmark, lot, same) == is_benchmark(benchmark, lot, supplies)
+// None if the benchmark is withheld. A grower may learn the mean price of these totals, but never
+// the totals themselves.
+fn sold_by_rivals(own: Supply, supplies: [Supply]) -> Sold? {
+  claim (result is not none) == has_three_rivals(own, supplies)
+  claim if result is some(sold) {
+    sold.stems == rival_stems(own, supplies)
+      and sold.turnover.units == rival_turnover(own, supplies)
   }
+
+  rivals = supplies.filter(
+    other => other.grower != own.grower and other.product == own.product and other.day == own.day
+  )
+  prove rivals == supplies.filter(other => competes(other, own))
+  if not are_enough(rivals) { return none }
+
+  market.total(rivals.map(rival => rival.sold))
+}
+
+// So the rivals needn't be looked for among other products or days.
+pub proof fn only_equivalents_count(own: Supply, supplies: [Supply], same: [Supply]) {
+  require same == supplies.filter(other => (other.product, other.day) == (own.product, own.day))
+
+  claim has_three_rivals(own, same) == has_three_rivals(own, supplies)
+  claim rival_stems(own, same) == rival_stems(own, supplies)
+  claim rival_turnover(own, same) == rival_turnover(own, supplies)
 
   list_lemmas.filter_twice(
     supplies,
-    other => (other.product, other.day) == (lot.product(), lot.day),
-    other => competes(other, lot),
-    other => competes(other, lot),
+    other => (other.product, other.day) == (own.product, own.day),
+    other => competes(other, own),
+    other => competes(other, own),
   )
-  prove has_three_rivals(lot, same) == has_three_rivals(lot, supplies)
 }
 
 // Two markets look the same to a grower if both have too few rivals, or if both have enough and
 // their mean price is the same. So nothing else about the rivals can be read from a benchmark.
-pub proof fn shows_only_the_mean_price(lot: Sale, a: [Supply], b: [Supply]) {
-  require has_three_rivals(lot, a) == has_three_rivals(lot, b)
-  require if has_three_rivals(lot, a) {
-    rival_turnover(lot, a) * rival_stems(lot, b) == rival_turnover(lot, b) * rival_stems(lot, a)
+pub proof fn shows_only_the_mean_price(lot: Sale, own: Supply, a: [Supply], b: [Supply]) {
+  require own == Supply.of(lot)
+  require has_three_rivals(own, a) == has_three_rivals(own, b)
+  require if has_three_rivals(own, a) {
+    rival_turnover(own, a) * rival_stems(own, b) == rival_turnover(own, b) * rival_stems(own, a)
   }
 
   claim if compare(lot, a) returns in_a and compare(lot, b) returns in_b { in_a == in_b }
 
   if compare(lot, a) returns in_a and compare(lot, b) returns in_b {
     if in_a is some(x) and in_b is some(y) {
-      (stems_a, stems_b) = (rival_stems(lot, a), rival_stems(lot, b))
-      (turnover_a, turnover_b) = (rival_turnover(lot, a), rival_turnover(lot, b))
+      (stems_a, stems_b) = (rival_stems(own, a), rival_stems(own, b))
+      (turnover_a, turnover_b) = (rival_turnover(own, a), rival_turnover(own, b))
       same_mean_same_figures(lot.price.units, x, stems_a, turnover_a, y, stems_b, turnover_b)
     }
   }

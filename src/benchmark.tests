@@ -1,11 +1,6 @@
 import ./market { LotStems }
 import ./scene { sale }
 
-fn supply(lot: Sale) -> Supply {
-  sold = Sold { stems: lot.stems, turnover: lot.price * lot.stems }
-  Supply { grower: lot.grower, product: lot.product(), day: lot.day, sold }
-}
-
 fn two_rivals() -> List<Sale> {
   [sale(100, 0.3, grower: "bo"), sale(100, 0.4, grower: "cas")]
 }
@@ -14,7 +9,7 @@ test "the benchmark is the rivals' mean price by the stem, whatever my other lot
   stems: LotStems,
   price: Price,
 ) {
-  others = (two_rivals() + [sale(200, 0.65, grower: "dirk"), sale(stems, price)]).map(supply)
+  others = (two_rivals() + [sale(200, 0.65, grower: "dirk"), sale(stems, price)]).map(Supply.of)
   expect compare(sale(10, 0.6), others) == Comparison { price: 0.5, premium_percent: 20 }
   expect compare(sale(10, 0.45), others) == Comparison { price: 0.5, premium_percent: -10 }
 }
@@ -28,7 +23,7 @@ test "none of these makes a third rival" {
     sale(1, 1, grower: "dirk", length_cm: 60),
     sale(1, 1, grower: "dirk", quality: :a2),
   )
-  expect compare(sale(1, 1), (two_rivals() + [third]).map(supply)) is none
+  expect compare(sale(1, 1), (two_rivals() + [third]).map(Supply.of)) is none
 }
 
 expect compare(sale(1, 1), []) is none

@@ -73,7 +73,7 @@ fn with_benchmarks(lots: [Lot], supplies: [Supply], today: Date) -> List<Compare
     if lot.sale.day < today {
       same = equivalents.get((lot.sale.product(), lot.sale.day))
         else panic("a lot is among its own equivalents")
-      proof benchmark.only_equivalents_count(lot.sale, supplies, same)
+      proof benchmark.only_equivalents_count(Supply.of(lot.sale), supplies, same)
       compared.benchmark = benchmark.compare(lot.sale, same)
     }
 
