@@ -1,0 +1,81 @@
+// One premium for many lots: what they fetched, against what they would have at their rivals'
+// prices.
+import big { Integer }
+import ./market { Percent, Sold }
+import ./rounding { is_half_even }
+
+// What a grower and their rivals sold of one product on one day.
+pub data Compared { own: Sold, rivals: Sold }
+
+// Each part is worth `own.stems * rivals.turnover / rivals.stems` at the rivals' mean price. These
+// two are the sum of those fractions, in thousandths of a euro.
+spec fn value_numerator(parts: [Compared]) -> Int {
+  last = parts.last() else return 0
+  rest = parts[..parts.size - 1]
+  value_numerator(rest) * last.rivals.stems
+    + last.own.stems * last.rivals.turnover.units * value_denominator(rest)
+}
+
+spec fn value_denominator(parts: [Compared]) -> Int {
+  claim result >= 1
+
+  last = parts.last() else return 1
+  value_denominator(parts[..parts.size - 1]) * last.rivals.stems
+}
+
+spec fn own_turnover(parts: [Compared]) -> Int { parts.sum(part => part.own.turnover.units) }
+
+spec fn sold_at_rivals_price(parts: [Compared]) -> Bool {
+  every part in parts {
+    part.own.turnover.units * part.rivals.stems == part.own.stems * part.rivals.turnover.units
+  }
+}
+
+// Negative for a discount, and none if nothing was compared.
+pub fn premium(parts: [Compared]) -> Percent? {
+  claim (result is none) == parts.is_empty()
+  claim if result is some(shown) {
+    is_half_even(
+      shown.units,
+      1_000_000 * (own_turnover(parts) * value_denominator(parts) - value_numerator(parts)),
+      value_numerator(parts),
+    )
+  }
+
+  // No mix of products makes a premium or a discount by itself.
+  claim if result is some(shown) and sold_at_rivals_price(parts) { shown.units == 0 }
+
+  if parts.is_empty() { return none }
+
+  value = value_at_rivals_prices(parts)
+  turnover = parts.sum(part => Int(part.own.turnover.units))
+  gain = value.denominator.mul_int(turnover).sub(value.numerator)
+  rounded = gain.mul_int(1_000_000).div_rounded(value.numerator, :half_even)
+    else panic("every lot is worth something")
+  Percent.units(rounded.to_int() else panic("no price is more than a million times another"))
+}
+
+// A mean price seldom ends after any number of places, so only a fraction holds it exactly.
+data Fraction { numerator: Integer, denominator: Integer }
+
+// The fraction grows with each part, so adding them one by one would take quadratic time.
+fn value_at_rivals_prices(parts: [Compared]) -> Fraction {
+  require parts.size >= 1
+
+  claim result.numerator.value() == value_numerator(parts)
+  claim result.denominator.value() == value_denominator(parts)
+
+  if parts is [only] {
+    return Fraction {
+      numerator: Integer.from_int(only.own.stems).mul_int(only.rivals.turnover.units),
+      denominator: Integer.from_int(only.rivals.stems),
+    }
+  }
+
+  half = parts.size / 2
+  (a, b) = (value_at_rivals_prices(parts[..half]), value_at_rivals_prices(parts[half..]))
+  Fraction {
+    numerator: a.numerator.mul(b.denominator).add(b.numerator.mul(a.denominator)),
+    denominator: a.denominator.mul(b.denominator),
+  }
+}
