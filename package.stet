@@ -10,5 +10,8 @@ limits src/main.stet
   only src/lots may use src/access.lots_for_benchmarks
   nobody may use db.unchecked
 
+  // This has the rivals' totals, which no grower may see.
+  only src/benchmark, src/summary may use src/benchmark.sold_by_rivals
+
   // These callers don't look at a token again after sign-in. Use those in src/access.stet.
   nobody may use http.SignedIn.admit, http.Staff.admit, verbs.HasRole.admit

@@ -85,7 +85,7 @@ pub AtLeast<rank> is verbs.Caller<Bearer> {
 }
 
 // Someone who may see the lots of the grower in the path: that grower, or the auction's staff.
-pub check GrowerView { grower: Code }
+pub check GrowerView { pub readonly grower: Code }
 
 pub data OfGrower { grower: Code }
 

@@ -29,6 +29,7 @@ fn set_up_grower(name: Str) -> Customer {
   )
   first = grower.get("/growers/{code}/lots?limit=1")
   _ = grower.get("/growers/{code}/lots?after={first.text_at("next")}")
+  _ = grower.get("/growers/{code}/summary")
   for path in [
     "/weeks/2027-W05/totals", "/families/rose/index?base=2027-W05&to=2027-W06&against=2027-W05",
     "/families/rose/index/2027-W06", "/families/rose/comparison?period=2027-W06&against=2027-W05",
@@ -64,6 +65,7 @@ const requests: List<(Role, Text, Text, Text)> = [
   (:grower, "GET", "/families", `{}`),
   (:grower, "GET", "/varieties", `{}`),
   (:grower, "GET", "/growers/ann/lots", `{}`),
+  (:grower, "GET", "/growers/ann/summary", `{}`),
   (:analyst, "GET", "/growers", `{}`),
   (:analyst, "GET", "/growers/bo/lots", `{}`),
   (:analyst, "GET", "/batches", `{}`),

@@ -29,7 +29,7 @@ spec fn competes(other: Supply, own: Supply) -> Bool {
   other.grower != own.grower and other.day == own.day and other.product == own.product
 }
 
-spec fn has_three_rivals(own: Supply, supplies: [Supply]) -> Bool {
+pub spec fn has_three_rivals(own: Supply, supplies: [Supply]) -> Bool {
   any a in supplies {
     any b in supplies {
       any c in supplies {
@@ -44,11 +44,11 @@ spec fn has_three_rivals(own: Supply, supplies: [Supply]) -> Bool {
   }
 }
 
-spec fn rival_stems(own: Supply, supplies: [Supply]) -> Int {
+pub spec fn rival_stems(own: Supply, supplies: [Supply]) -> Int {
   supplies.filter(other => competes(other, own)).sum(other => other.sold.stems)
 }
 
-spec fn rival_turnover(own: Supply, supplies: [Supply]) -> Int {
+pub spec fn rival_turnover(own: Supply, supplies: [Supply]) -> Int {
   supplies.filter(other => competes(other, own)).sum(other => other.sold.turnover.units)
 }
 
@@ -80,7 +80,7 @@ pub fn compare(lot: Sale, supplies: [Supply]) -> Comparison? {
 
 // None if the benchmark is withheld. A grower may learn the mean price of these totals, but never
 // the totals themselves.
-fn sold_by_rivals(own: Supply, supplies: [Supply]) -> Sold? {
+pub fn sold_by_rivals(own: Supply, supplies: [Supply]) -> Sold? {
   claim (result is not none) == has_three_rivals(own, supplies)
   claim if result is some(sold) {
     sold.stems == rival_stems(own, supplies)

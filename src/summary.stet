@@ -1,11 +1,48 @@
 // One premium for many lots: what they fetched, against what they would have at their rivals'
 // prices.
 import big { Integer }
-import ./market { Percent, Sold }
+import time { Date }
+import ./benchmark { Supply, has_three_rivals, rival_stems, rival_turnover }
+import ./market { Code, Percent, Sold }
 import ./rounding { is_half_even }
 
 // What a grower and their rivals sold of one product on one day.
 pub data Compared { own: Sold, rivals: Sold }
+
+spec fn benchmarked(grower: Code, supplies: [Supply], today: Date) -> [Supply] {
+  supplies.filter(
+    own => own.grower == grower and own.day < today and has_three_rivals(own, supplies)
+  )
+}
+
+spec fn is_beside_rivals(part: Compared, own: Supply, supplies: [Supply]) -> Bool {
+  part.own == own.sold
+    and part.rivals.stems == rival_stems(own, supplies)
+    and part.rivals.turnover.units == rival_turnover(own, supplies)
+}
+
+// Only lots that have a benchmark are compared. The filters can pick out any other, and its premium
+// would then give the withheld price away.
+pub fn compare(grower: Code, supplies: [Supply], today: Date) -> List<Compared> {
+  claim result.size == benchmarked(grower, supplies, today).size
+  claim every at, own in benchmarked(grower, supplies, today) {
+    is_beside_rivals(result[at], own, supplies)
+  }
+
+  equivalents = supplies.group_by(supply => (supply.product, supply.day))
+  var parts = List<Compared>()
+  for own in supplies {
+    if own.grower != grower or own.day >= today { continue }
+
+    same =
+      equivalents.get((own.product, own.day)) else panic("a supply is among its own equivalents")
+    if benchmark.sold_by_rivals(own, same) is some(rivals) {
+      parts.push(Compared { own: own.sold, rivals })
+    }
+  }
+
+  parts
+}
 
 // Each part is worth `own.stems * rivals.turnover / rivals.stems` at the rivals' mean price. These
 // two are the sum of those fractions, in thousandths of a euro.
