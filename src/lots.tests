@@ -207,6 +207,22 @@ test "a lot that can't be compared counts in all but the compared stems and the 
   })
 }
 
+test "a summary compares a lot only once it has three rivals and its day is over, whoever asks" {
+  with_server(() => {
+    (clerk, ann) = (open_auction(), sign_up_grower("ann"))
+    two_rivals = three_rivals(0.5, june_1, "avalanche")[..2]
+    load(clerk, "thin", [sale(100, 0.7, june_1)] + two_rivals + two_rivals)
+    load_three_rivals(clerk, "2027-03-01")
+    scene.set_clock("2027-03-01T23:59:59Z")
+    for caller in [ann, clerk] { expect summary_of(caller) == "2 200 120.000 0.6000 0 null" }
+
+    scene.set_clock("2027-03-02T00:00:00Z")
+    for caller in [ann, clerk] {
+      expect summary_of(caller) == "2 200 120.000 0.6000 100 13.9138"
+    }
+  })
+}
+
 test "a summary has no pages" {
   with_server(() => {
     (clerk, ann) = (open_auction(), sign_up_grower("ann"))
@@ -255,7 +271,9 @@ const telling_paths: List<Text> = [
   "/growers/ann/lots",
   "/growers/ann/lots?limit=1",
   "/growers/ann/lots?limit=2",
+  "/growers/ann/summary",
   "/growers/bo/lots",
+  "/growers/bo/summary",
   "/weeks/2027-W05/totals",
   "/families/rose/index",
   "/families/rose/index/2027-W06",

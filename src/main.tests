@@ -261,7 +261,30 @@ fn check_totals(totals: Reply, lots: [Sale], tulips: [Text]) {
   )
 }
 
-// Checks that a query's pages list just the `own` lots, and returns how many have a benchmark.
+// The lots that `lot` is compared with. There are none if its benchmark is withheld.
+fn rivals_of(lot: Sale, lots: [Sale], today: Str) -> List<Sale> {
+  same_day = lots.filter(other => other.day == lot.day and other.grower != lot.grower)
+  rivals = of_grade(same_day, grade(lot))
+  are_too_few = growers.count(name => rivals.any(rival => rival.grower == name)) < 3
+  if are_too_few or "{lot.day}" >= today { [] } else { rivals }
+}
+
+fn check_summary(summary: Reply, own: [Sale], lots: [Sale], today: Str = "2027-03-01") {
+  expect summary.int_at("lots") == own.size and summary.int_at("stems") == stems(own)
+  expect shows(summary, "turnover", turnover(own))
+  expect (summary.json_at("average_price") == "null") == own.is_empty()
+  expect own.is_empty() or shows(summary, "average_price", mean_price(own))
+
+  compared = own.filter(lot => not rivals_of(lot, lots, today).is_empty())
+  value = compared.sum(lot => F64(lot.stems) * mean_price(rivals_of(lot, lots, today)))
+  expect summary.int_at("compared_stems") == stems(compared)
+  expect (summary.json_at("premium_percent") == "null") == compared.is_empty()
+  expect compared.is_empty()
+    or shows(summary, "premium_percent", 100.0 * (turnover(compared) / value - 1.0))
+}
+
+// Checks that a query's pages list just the `own` lots, and that its summary covers the same ones.
+// Returns how many have a benchmark.
 fn check_benchmarks(
   clerk: TestClient,
   path: Str,
@@ -269,6 +292,8 @@ fn check_benchmarks(
   lots: [Sale],
   today: Str = "2027-03-01",
 ) -> Int {
+  check_summary(clerk.get(path.replace("/lots?", "/summary?")), own, lots, today)
+
   var oldest_first = own.sorted_by(lot => lot.day), shown = 0
   for page in scene.all_pages(clerk, path) {
     for at in 0..page.int_at("items.size") {
@@ -276,10 +301,8 @@ fn check_benchmarks(
       expect page.int_at("items.{at}.stems") == lot.stems
       expect grade_at(page, "items.{at}") == grade(lot)
         and page.text_at("items.{at}.day") == "{lot.day}"
-      rivals = of_grade(lots, grade(lot))
-        .filter(other => other.day == lot.day and other.grower != lot.grower)
-      are_too_few = growers.count(name => rivals.any(rival => rival.grower == name)) < 3
-      if are_too_few or "{lot.day}" >= today {
+      rivals = rivals_of(lot, lots, today)
+      if rivals.is_empty() {
         expect page.json_at("items.{at}.benchmark") == "null"
         continue
       }
@@ -346,6 +369,24 @@ test "the server agrees with the model" (seed: u32, batch_size: BatchSize) {
 
 test "it agrees in a busy market, where some benchmarks are shown and some withheld" {
   with_server(() => expect 0 < check_random_market(1, 100) < 200)
+}
+
+test "it agrees on a summary of more products than are read at once" {
+  with_server(() => {
+    var rng = random.new(1), lots = List<Sale>()
+    for length_cm in 1..=401 {
+      first = Sale { ..random_sale(edit rng), grower: "ann", length_cm }
+      lots.push(first)
+      for grower in growers[..3 + rng.below(3)] {
+        other = random_sale(edit rng)
+        lots.push(Sale { ..first, grower, stems: other.stems, price: other.price })
+      }
+    }
+
+    clerk = open_auction()
+    load(clerk, "wide", lots)
+    check_summary(clerk.get("/growers/ann/summary"), lots.filter(lot => lot.grower == "ann"), lots)
+  })
 }
 
 // Twenty weeks of up to two lots each, so that many weeks match nothing. Returns how many matched
