@@ -60,7 +60,9 @@ with server() as admin, server(copy=1) as other_copy:
 
     with timed(f"loading {len(days) * LOTS_A_DAY} lots"), ThreadPoolExecutor(4) as pool:
         loads = [pool.submit(load, day, client) for day in days for client in clerks]
+        summaries = []
         while not loads[2 * DAYS_A_WEEK].done():
+            summaries.append(grower.get(f"/growers/g0/summary?from={days[3]}&to={days[3]}"))
             totals = analyst.get("/weeks/2024-W01/totals")
             check_levels(totals)
             if totals["stems"] > 0:
@@ -69,6 +71,11 @@ with server() as admin, server(copy=1) as other_copy:
                 assert found["before"] == found["after"]
         batches = [each.result() for each in loads]
     assert batches[0::2] == batches[1::2]
+
+    # A summary has all of a day's batch or none of it.
+    whole = grower.get(f"/growers/g0/summary?from={days[3]}&to={days[3]}")
+    empty = grower.get("/growers/g0/summary?variety=unknown")
+    assert all(summary in (whole, empty) for summary in summaries)
 
     with timed("the index"):
         weeks = analyst.get("/families/rose/index")["weeks"]
@@ -93,3 +100,14 @@ with server() as admin, server(copy=1) as other_copy:
     with timed("a page of lots"):
         lots = grower.get("/growers/g0/lots")["items"]
     assert {lot["benchmark"] and lot["benchmark"]["premium_percent"] for lot in lots} == {0, None}
+
+    pages = [grower.get("/growers/g0/lots")]
+    while pages[-1].get("next"):
+        pages.append(grower.get(f"/growers/g0/lots?after={pages[-1]['next']}"))
+    lots = [lot for page in pages for lot in page["items"]]
+    with timed(f"a summary of {len(lots)} lots"):
+        summary = grower.get("/growers/g0/summary")
+    assert summary["lots"] == len(lots) and summary["stems"] == sum(lot["stems"] for lot in lots)
+    assert summary["turnover"] == sum(lot["stems"] * lot["price"] for lot in lots)
+    assert summary["compared_stems"] == sum(lot["stems"] for lot in lots if lot["benchmark"])
+    assert summary["premium_percent"] == 0

@@ -2,6 +2,7 @@
 """Sends the largest batch, with the longest codes and the largest numbers, the longest
 histories, and a crowd of rivals."""
 import datetime
+from fractions import Fraction
 
 from auction import server, timed
 
@@ -50,6 +51,10 @@ with server() as admin:
 
     with timed("a page of lots"):
         assert len(admin.get(f"/growers/{GROWER}/lots")["items"]) == 200
+
+    with timed("a summary"):
+        summary = admin.get(f"/growers/{GROWER}/summary?from=2024-01-08")
+    assert (summary["lots"], summary["turnover"]) == (MAX_SALES, totals["turnover"])
 
     with timed("withdrawing"):
         admin.call("DELETE", "/batches/dear")
@@ -103,3 +108,19 @@ with server() as admin:
     with timed("a page of lots with 3,000 rivals"):
         lots = admin.get(f"/growers/{GROWER}/lots?variety={VARIETY}")["items"]
     assert [each["benchmark"]["premium_percent"] for each in lots] == [0] * 200
+
+    # Each week's mean price is a fraction with a denominator of its own.
+    own = [{**lot, "variety": "old", "grower": growers[0], "day": day.isoformat()} for day in mondays]
+    for grower in growers[1:3]:
+        admin.put(f"/batches/of-{grower}", sales=[
+            {**each, "grower": grower, "stems": 1 + week} for week, each in enumerate(own)
+        ])
+    admin.put("/batches/own", sales=[{**each, "price": MAX_PRICE} for each in own])
+    with timed("a summary since 1900"):
+        summary = admin.get(f"/growers/{growers[0]}/summary?variety=old")
+    prices = [
+        Fraction(MAX_STEMS * [1, 3][week % 2] // 4 + 1 + week, MAX_STEMS + 2 * (1 + week))
+        for week in range(len(own))
+    ]
+    assert summary["compared_stems"] == len(own) * MAX_STEMS
+    assert summary["premium_percent"] == round(100 * (len(own) * MAX_PRICE / sum(prices) - 1), 4)
