@@ -9,8 +9,14 @@ import ./rounding { is_half_even }
 // What a grower and their rivals sold of one product on one day.
 pub data Compared { own: Sold, rivals: Sold }
 
-spec fn benchmarked(grower: Code, supplies: [Supply], today: Date) -> [Supply] {
-  supplies.filter(
+// Those of the `candidates` that are the grower's and have a benchmark among the `supplies`.
+spec fn benchmarked(
+  grower: Code,
+  candidates: [Supply],
+  supplies: [Supply],
+  today: Date,
+) -> [Supply] {
+  candidates.filter(
     own => own.grower == grower and own.day < today and has_three_rivals(own, supplies)
   )
 }
@@ -24,18 +30,24 @@ spec fn is_beside_rivals(part: Compared, own: Supply, supplies: [Supply]) -> Boo
 // Only lots that have a benchmark are compared. The filters can pick out any other, and its premium
 // would then give the withheld price away.
 pub fn compare(grower: Code, supplies: [Supply], today: Date) -> List<Compared> {
-  claim result.size == benchmarked(grower, supplies, today).size
-  claim every at, own in benchmarked(grower, supplies, today) {
+  claim result.size == benchmarked(grower, supplies, supplies, today).size
+  claim every at, own in benchmarked(grower, supplies, supplies, today) {
     is_beside_rivals(result[at], own, supplies)
   }
 
   equivalents = supplies.group_by(supply => (supply.product, supply.day))
   var parts = List<Compared>()
-  for own in supplies {
+  for next, own in supplies {
+    invariant parts.size == benchmarked(grower, supplies[..next], supplies, today).size
+    invariant every at, done in benchmarked(grower, supplies[..next], supplies, today) {
+      is_beside_rivals(parts[at], done, supplies)
+    }
+
     if own.grower != grower or own.day >= today { continue }
 
     same =
       equivalents.get((own.product, own.day)) else panic("a supply is among its own equivalents")
+    proof benchmark.only_equivalents_count(own, supplies, same)
     if benchmark.sold_by_rivals(own, same) is some(rivals) {
       parts.push(Compared { own: own.sold, rivals })
     }
@@ -47,6 +59,8 @@ pub fn compare(grower: Code, supplies: [Supply], today: Date) -> List<Compared> 
 // Each part is worth `own.stems * rivals.turnover / rivals.stems` at the rivals' mean price. These
 // two are the sum of those fractions, in thousandths of a euro.
 spec fn value_numerator(parts: [Compared]) -> Int {
+  claim result >= parts.size
+
   last = parts.last() else return 0
   rest = parts[..parts.size - 1]
   value_numerator(rest) * last.rivals.stems
@@ -89,6 +103,11 @@ pub fn premium(parts: [Compared]) -> Percent? {
   gain = value.denominator.mul_int(turnover).sub(value.numerator)
   rounded = gain.mul_int(1_000_000).div_rounded(value.numerator, :half_even)
     else panic("every lot is worth something")
+  prove turnover == own_turnover(parts)
+  prove gain.value() == own_turnover(parts) * value_denominator(parts) - value_numerator(parts)
+  prove not value.numerator.negative and value.numerator.magnitude.value() == value_numerator(parts)
+  prove is_half_even(rounded.value(), 1_000_000 * gain.value(), value_numerator(parts))
+  proof same_prices_same_value(parts)
   Percent.units(rounded.to_int() else panic("no price is more than a million times another"))
 }
 
@@ -99,6 +118,7 @@ data Fraction { numerator: Integer, denominator: Integer }
 fn value_at_rivals_prices(parts: [Compared]) -> Fraction {
   require parts.size >= 1
 
+  claim terminates
   claim result.numerator.value() == value_numerator(parts)
   claim result.denominator.value() == value_denominator(parts)
 
@@ -110,9 +130,33 @@ fn value_at_rivals_prices(parts: [Compared]) -> Fraction {
   }
 
   half = parts.size / 2
+  proof values_add(parts[..half], parts[half..])
+  prove identical(parts[..half] + parts[half..], parts)
+
+  // allow(deep-input): each call halves the list.
   (a, b) = (value_at_rivals_prices(parts[..half]), value_at_rivals_prices(parts[half..]))
   Fraction {
     numerator: a.numerator.mul(b.denominator).add(b.numerator.mul(a.denominator)),
     denominator: a.denominator.mul(b.denominator),
   }
+}
+
+proof fn values_add(a: [Compared], b: [Compared]) {
+  claim value_denominator(a + b) == value_denominator(a) * value_denominator(b)
+  claim value_numerator(a + b)
+    == value_numerator(a) * value_denominator(b) + value_numerator(b) * value_denominator(a)
+
+  if b.size > 0 {
+    rest = b[..b.size - 1]
+    values_add(a, rest)
+    prove identical((a + b)[..a.size + b.size - 1], a + rest)
+  }
+}
+
+proof fn same_prices_same_value(parts: [Compared]) {
+  claim if sold_at_rivals_price(parts) {
+    own_turnover(parts) * value_denominator(parts) == value_numerator(parts)
+  }
+
+  if parts.size > 0 { same_prices_same_value(parts[..parts.size - 1]) }
 }
