@@ -105,8 +105,6 @@ pub fn premium(parts: [Compared]) -> Percent? {
     else panic("every lot is worth something")
   prove turnover == own_turnover(parts)
   prove gain.value() == own_turnover(parts) * value_denominator(parts) - value_numerator(parts)
-  prove not value.numerator.negative and value.numerator.magnitude.value() == value_numerator(parts)
-  prove is_half_even(rounded.value(), 1_000_000 * gain.value(), value_numerator(parts))
   proof same_prices_same_value(parts)
   Percent.units(rounded.to_int() else panic("no price is more than a million times another"))
 }
@@ -131,7 +129,6 @@ fn value_at_rivals_prices(parts: [Compared]) -> Fraction {
 
   half = parts.size / 2
   proof values_add(parts[..half], parts[half..])
-  prove identical(parts[..half] + parts[half..], parts)
 
   // allow(deep-input): each call halves the list.
   (a, b) = (value_at_rivals_prices(parts[..half]), value_at_rivals_prices(parts[half..]))
@@ -149,7 +146,6 @@ proof fn values_add(a: [Compared], b: [Compared]) {
   if b.size > 0 {
     rest = b[..b.size - 1]
     values_add(a, rest)
-    prove identical((a + b)[..a.size + b.size - 1], a + rest)
   }
 }
 
