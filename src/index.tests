@@ -501,3 +501,28 @@ test "`against` only adds `direct` to the index, and is refused if it's malforme
     expect refusal.status() == 400 and refusal.text_at("field") == "against"
   })
 }
+
+// It begins on 2999-12-30.
+test "3000-W01 is refused wherever a week is sent, just as 3000-W02 is" {
+  with_server(() => {
+    clerk = open_auction()
+    for (path, status, field) in [
+      ("/weeks/3000-W01/totals", 404, "week"),
+      ("/families/rose/index/3000-W01", 404, "week"),
+      ("/families/rose/index?base=3000-W01", 400, "base"),
+      ("/families/rose/index?to=3000-W01", 400, "to"),
+      ("/families/rose/index?against=3000-W01", 400, "against"),
+      ("/families/rose/comparison?period=3000-W01", 400, "period"),
+      ("/families/rose/comparison?period=2026-W01..3000-W01", 400, "period"),
+      ("/families/rose/comparison?period=2026-W01&against=3000-W01", 400, "against"),
+    ] {
+      refusal = clerk.get(path)
+      expect refusal.status() == status and refusal.text_at("field") == field
+      expect refusal.body == clerk.get(path.replace("3000-W01", "3000-W02")).body
+    }
+
+    for week in ["1900-W01", "2999-W52"] {
+      expect clerk.get("/weeks/{week}/totals").status() == 200
+    }
+  })
+}
