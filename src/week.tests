@@ -12,6 +12,16 @@ test "a week that doesn't exist isn't read" {
   expect Week.read(text) is none
 }
 
+test "a week is read exactly if the year that it names is 1900 to 2999" {
+  for year in 0..=9999 {
+    for number in 1..=52 {
+      text = "{year}-W{number.zero_pad(2)}"
+      expect Week.read(text).map(week => "{week}")
+        == if 1900 <= year <= 2999 { some(text) } else { none }
+    }
+  }
+}
+
 test "each day is in its week, which reads back" (sold_on: Day) {
   week = Week.of(sold_on)
   expect week.monday <= sold_on <= week.sunday()
