@@ -35,8 +35,8 @@ expect year_before("2026-W53..2027-W01") == "2025-W52..2026-W01"
 expect year_before("2027-W52..2028-W01") == "2026-W52..2027-W01"
 expect year_before("1900-W01..2999-W52") == "1899-W01..2998-W52"
 
-test "any run reads back, and has a year before" (one: Day, other: Day) {
+test "any run has a year before, and reads back unless it ends in 3000" (one: Day, other: Day) {
   run = Period { first: Week.of(min(one, other)), last: Week.of(max(one, other)) }
-  expect Period.read("{run}") == run
+  expect Period.read("{run}") == if "{run.last}" == "3000-W01" { none } else { some(run) }
   expect Against.year_before.period_for(run).last.monday < run.last.monday
 }

@@ -44,6 +44,9 @@ pub Week is FromText {
     monday = try monday_of(try year.to_int(), number)
     week = Week.of(try Day.of(monday))
 
+    // A week belongs to its Thursday's year, so 3000-W01 begins in 2999.
+    if Day.of(week.days_later(3)) is none { return none }
+
     // A year that has no week 53 would otherwise run over into the next.
     if "{week}" == text { week } else { none }
   }

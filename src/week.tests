@@ -22,10 +22,10 @@ test "a week is read exactly if the year that it names is 1900 to 2999" {
   }
 }
 
-test "each day is in its week, which reads back" (sold_on: Day) {
+test "each day is in its week, which reads back unless it's 3000-W01" (sold_on: Day) {
   week = Week.of(sold_on)
   expect week.monday <= sold_on <= week.sunday()
-  expect Week.read("{week}") == week
+  expect Week.read("{week}") == if sold_on < day("2999-12-30") { some(week) } else { none }
 }
 
 test "a year before each week is the same number in the ISO year before, and W52 for W53" {
