@@ -3,7 +3,7 @@ import json
 import keys
 import tasks
 import server/db
-import server/scenarios
+import server/scenarios { TestClient }
 import server/test_db
 import ./scene { load, open_auction, sale, send, sign_up, with_server }
 
@@ -217,5 +217,35 @@ test "a batch that's refused never takes its reference from a good one that race
     )
     expect bad.status() is 400 | 409
     expect good.status() == 200 and stored_stems() == 100
+  })
+}
+
+// Runs `steps` from a second into a move of Naomi, which stops at her lot of 2026-01-02 for a
+// while.
+fn during_move(clerk: TestClient, takes: Duration, steps: concurrent fn()) {
+  scene.with_locks("select id from lot where day = '2026-01-02' for update", takes, () => {
+    (moved, _) = tasks.all(
+      () => clerk.put("/varieties/naomi", `{"name":"Naomi","family":"tulip"}`),
+      () => {
+        scenarios.wait(1s)
+        steps()
+      },
+    )
+    expect moved.status() == 204
+  })
+}
+
+test "a batch that's corrected while its load waits for a move counts once" {
+  with_server(() => {
+    (clerk, sales) = (open_auction(), [sale(100, 0.5, "2026-06-01")])
+    load(clerk, "slow", [sale(1, 1, "2026-01-02", variety: "naomi")])
+    during_move(clerk, 20s, () => {
+      expect send(clerk.with_timeout(1s), "monday", sales).end is not :status(_)
+      _ = clerk.delete("/batches/monday")
+      load(clerk, "monday-2", sales)
+    })
+
+    scenarios.wait(30s)
+    expect clerk.get("/weeks/2026-W23/totals").int_at("stems") == 100
   })
 }

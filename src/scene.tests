@@ -2,6 +2,8 @@
 // and clock, which starts on Monday 2027-03-01.
 import json
 import keys { FakeKeys }
+import sql
+import tasks
 import time { Date }
 import server/db { Schema }
 import server/scenarios { Reply, TestClient, as_user }
@@ -95,4 +97,25 @@ pub fn all_pages(client: TestClient, path: Str) -> List<Reply> {
   }
 
   pages
+}
+
+// A statement takes none of a scene's time. So to make the server's work slow, this holds the locks
+// that `statement` takes, for the first part of `steps`.
+pub fn with_locks(statement: sql.Statement, held_for: Duration, steps: concurrent fn()) {
+  var own = test_db.of_scene()
+  own.idle_transaction_timeout = none
+  _ = tasks.all(
+    () => with db.Pool = db.new_pool(), db.Db = own {
+      db.transaction_no_retry(tx => {
+        _ = tx.execute_and_count(statement)
+        scenarios.wait(1s + held_for)
+      }) catch _ {
+        panic("the test's own locks are free")
+      }
+    },
+    () => {
+      scenarios.wait(1s)
+      steps()
+    },
+  )
 }
