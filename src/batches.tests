@@ -249,3 +249,47 @@ test "a batch that's corrected while its load waits for a move counts once" {
     expect clerk.get("/weeks/2026-W23/totals").int_at("stems") == 100
   })
 }
+
+type Action = load | load_other | load_unknown_grower | load_and_hang_up | withdraw
+type Delay = Int where 0 <= it <= 20
+type Actions = List<(Action, Delay)> where it.size <= 5
+
+test "in any order of loads and withdrawals, nothing counts once a withdrawal is answered" (
+  drawn: Actions,
+  last_delay: Delay,
+  is_moving: Bool,
+) {
+  set_time_limit(120s)
+  actions = drawn + [(:withdraw, last_delay)]
+  with_server(() => {
+    clerk = open_auction()
+    load(clerk, "slow", [sale(1, 1, "2026-01-02", variety: "naomi")])
+    if is_moving {
+      during_move(clerk, 5s, () => race(clerk, actions))
+    } else {
+      race(clerk, actions)
+    }
+
+    scenarios.wait(30s)
+    expect send(clerk, "monday", [sale(100, 0.5)]).text_at("code") == "withdrawn"
+    expect stored_stems() == 1
+  })
+}
+
+fn race(clerk: TestClient, actions: [(Action, Delay)]) {
+  _ = tasks.map(actions, ((action, delay)) => {
+    scenarios.wait(1ms * delay)
+    match action {
+      :load => expect send(clerk, "monday", [sale(100, 0.5)]).status() is 200 | 409
+      :load_other => expect send(clerk, "monday", [sale(20, 0.5)]).status() is 200 | 409
+      :load_unknown_grower =>
+        expect send(clerk, "monday", [sale(7, 0.5, grower: "nobody")]).status() is 400 | 409
+      :load_and_hang_up => _ = send(clerk.with_timeout(5ms), "monday", [sale(100, 0.5)])
+      :withdraw => {
+        status = clerk.delete("/batches/monday").status()
+        expect stored_stems() == 1
+        expect status == if clerk.get("/batches").contains("monday") { 204 } else { 200 }
+      }
+    }
+  })
+}
