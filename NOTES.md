@@ -22,6 +22,7 @@
 15. My summary's lots, stems and turnover are exactly those of my list of lots with the same filters.
 16. If every compared lot sold at exactly its rivals' mean price, my premium is exactly zero, whatever
     mix I sold.
+17. Once a withdrawal is answered with a 200 or a 204, no sale counts under that reference, ever.
 
 ## Other rules that a user would notice
 - A product is a variety, a stem length and a quality. "Mix" means the mix of products, so a shift
@@ -76,8 +77,9 @@
   private in one.
 - Lots that are alike in every field all count, in one batch or in several.
 - A reference is used once. The same sales in the same order get the first reply. Other sales get 409
-  `reference_taken`, and any get 409 `withdrawn` after a withdrawal. To correct a batch, withdraw it
-  and load it under a new reference.
+  `reference_taken`, and any get 409 `withdrawn` after a withdrawal, even one that came before any
+  load. To correct a batch, withdraw it and load it under a new reference. A load or a withdrawal that
+  gets a 4xx leaves its reference as it was.
 - A sale's grower and variety have to be in the catalog, and its day from 1900 to tomorrow in UTC. It
   has 1 to 1,000,000 stems of 1 to 1,000 cm, at 0.001 to 1,000 euros each.
 - Families, varieties, growers and accounts are never deleted.

@@ -42,25 +42,36 @@ data Batch is Json, Row {
 }
 
 fn list_batches(analyst: Analyst, edit tx: Tx, paging: owned.Wanted<500>) -> Page<Batch> {
-  tx.page<Batch>(access.batches(analyst), "loaded_at desc, reference desc", paging.page())
+  loaded = access.batches(analyst).where("lots > 0")
+  tx.page<Batch>(loaded, "loaded_at desc, reference desc", paging.page())
 }
 
-// The batch's own row stays, so that a late retry of its load can't bring the sales back.
-fn withdraw_batch(clerk: Clerk, edit tx: Tx, reference: Code) {
-  tx.must_change("""
-    update {access.edit_batches(clerk)}
-    set withdrawn_by = coalesce(withdrawn_by, {clerk.bearer.account}),
-      withdrawn_at = coalesce(withdrawn_at, now())
-    where reference = {reference}
-    """)
+// The batch's own row stays, so that a late load can't bring the sales back. If nothing was loaded,
+// a row with no lots takes the reference instead.
+fn withdraw_batch(clerk: Clerk, edit tx: Tx, reference: Code) -> http.Response {
+  account = clerk.bearer.account
+
+  // This waits for any load of the same reference to end.
+  lots = row.required(tx.execute_one<Int>("""
+    insert into {access.edit_batches(clerk)}
+      (reference, fingerprint, lots, stems, loaded_by, withdrawn_by, withdrawn_at)
+    values ({reference}, '', 0, 0, {account}, {account}, now())
+    on conflict (reference) do update
+    set withdrawn_by = coalesce(batch.withdrawn_by, excluded.withdrawn_by),
+      withdrawn_at = coalesce(batch.withdrawn_at, excluded.withdrawn_at)
+    returning lots
+    """))
+  if lots == 0 { return http.json(200, `{"loaded":false}`) }
+
   tx.execute("delete from {access.edit_lots(clerk)} where batch = {reference}")
+  http.empty(204)
 }
 
 fn load_batch(clerk: Clerk, edit tx: Tx, reference: Code, new: NewBatch) -> Batch {
   fingerprint = codec.hex(sha256.sha256(json.encode(new.sales)))
   stems = new.sales.sum(sale => Int(sale.stems))
 
-  // This waits for any other load of the same reference to end.
+  // This waits for any other load or withdrawal of the same reference to end.
   batch = tx.execute_one<Batch>("""
     insert into {access.edit_batches(clerk)} (reference, fingerprint, lots, stems, loaded_by)
     values ({reference}, {fingerprint}, {new.sales.size}, {stems}, {clerk.bearer.account})

@@ -100,7 +100,7 @@ test "a withdrawn batch no longer counts, and a late retry doesn't bring it back
     load(clerk, "monday", [sale(100, 0.5)])
     load(clerk, "tuesday", [sale(20, 0.5)])
     expect analyst.delete("/batches/monday").status() == 403
-    expect clerk.delete("/batches/sunday").status() == 404
+    expect clerk.delete("/batches/sunday").status() == 200
     expect clerk.delete("/batches/monday").status() == 204
     expect scene.admin().delete("/batches/monday").status() == 204
     expect send(clerk, "monday", [sale(100, 0.5)]).text_at("code") == "withdrawn"
@@ -109,6 +109,52 @@ test "a withdrawn batch no longer counts, and a late retry doesn't bring it back
     listed = analyst.get("/batches")
     expect listed.text_at("items.0.reference") == "tuesday"
     expect listed.int_at("items.1.withdrawn_by") == 2
+  })
+}
+
+test "a withdrawal closes a reference that nothing was loaded under, and says so" {
+  with_server(() => {
+    (clerk, sales) = (open_auction(), [sale(100, 0.5, "2026-06-01")])
+    for _ in 0..2 {
+      reply = clerk.delete("/batches/monday")
+      expect reply.status() == 200 and reply.body == `{"loaded":false}`
+    }
+
+    for _ in 0..2 {
+      refusal = send(clerk, "monday", sales)
+      expect refusal.status() == 409 and refusal.text_at("code") == "withdrawn"
+      scenarios.kill()
+      scenarios.start([])
+    }
+
+    load(clerk, "monday-2", sales)
+    expect clerk.get("/weeks/2026-W23/totals").int_at("stems") == 100
+    listed = clerk.get("/batches?limit=1")
+    expect listed.text_at("items.0.reference") == "monday-2" and not listed.contains("next")
+
+    for _ in 0..2 { expect clerk.delete("/batches/monday-2").status() == 204 }
+    expect clerk.get("/weeks/2026-W23/totals").int_at("stems") == 0
+  })
+}
+
+test "a withdrawal or a load that's refused leaves its reference free" {
+  with_server(() => {
+    clerk = open_auction()
+    expect sign_up("anna", :analyst).delete("/batches/tuesday").status() == 403
+    expect scenarios.anonymous().delete("/batches/tuesday").status() == 401
+    load(clerk, "tuesday", [sale(100, 0.5)])
+
+    expect send(clerk, "wednesday", [sale(100, 0.5, grower: "nobody")]).status() == 400
+    load(clerk, "wednesday", [sale(100, 0.5)])
+  })
+}
+
+test "whatever fails, a withdrawal that gets a 200 has closed its reference" {
+  with_server(() => {
+    clerk = open_auction()
+    reply = simulate(() => clerk.delete("/batches/monday"))
+    if reply.end is not :status(200) { expect clerk.delete("/batches/monday").status() == 200 }
+    expect send(clerk, "monday", [sale(100, 0.5)]).text_at("code") == "withdrawn"
   })
 }
 
@@ -186,7 +232,7 @@ test "whatever fails, a withdrawal takes all of a batch or none, and a retry fin
   })
 }
 
-test "a withdrawal that races a load and its retry leaves the batch whole, or gone for good" {
+test "a withdrawal that races a load and its retry leaves the batch gone for good" {
   with_server(() => {
     (clerk, sales) = (open_auction(), [sale(100, 0.5), sale(20, 0.7)])
     head_start = each(0ms, 5ms, 20ms, 1s)
@@ -196,12 +242,13 @@ test "a withdrawal that races a load and its retry leaves the batch whole, or go
       clerk.delete("/batches/monday").status()
     }))
 
-    if statuses[2] == 404 {
-      expect statuses[..2] == [200, 200] and stored_stems() == 120
+    if statuses[2] == 200 {
+      expect statuses[..2] == [409, 409]
     } else {
       expect statuses[2] == 204 and statuses[..2].sorted() is [200, 200 | 409]
-      expect send(clerk, "monday", sales).text_at("code") == "withdrawn" and stored_stems() == 0
     }
+
+    expect send(clerk, "monday", sales).text_at("code") == "withdrawn" and stored_stems() == 0
   })
 }
 

@@ -137,5 +137,11 @@ pub Migrations is db.Schema {
         alter table account drop constraint account_token_hash_key
         """,
     ),
+
+    // A batch with no lots was never loaded. Its row only closes a reference that was withdrawn.
+    db.step(
+      "close_unloaded_references",
+      "alter table batch add constraint loaded_or_withdrawn check (lots > 0 or withdrawn_at is not null)",
+    ),
   ]
 }
