@@ -340,3 +340,20 @@ fn race(clerk: TestClient, actions: [(Action, Delay)]) {
     }
   })
 }
+
+// In a large table, a move reaches a batch's lots in order of day, and a withdrawal in order of
+// grower. Postgres would end a deadlock between them by failing either one.
+test "a batch that's withdrawn when a move is halfway through it causes no deadlock" {
+  by_index = "options=-c%20enable_seqscan%3Doff%20-c%20enable_bitmapscan%3Doff"
+  scene.with_settings(["DATABASE_URL={test_db.url}&{by_index}"], () => {
+    clerk = open_auction()
+    load(clerk, "slow", [sale(1, 1, "2026-01-02", variety: "naomi")])
+    load(clerk, "around", [
+      sale(10, 1, "2026-01-01", "cas", "naomi"),
+      sale(10, 1, "2026-01-03", "ann", "naomi"),
+    ])
+    since = scenarios.checkpoint()
+    during_move(clerk, 5s, () => expect clerk.delete("/batches/around").status() == 204)
+    expect not since.was_logged("deadlock") and stored_stems() == 1
+  })
+}
