@@ -79,8 +79,10 @@ fn load_batch(clerk: Clerk, edit tx: Tx, reference: Code, new: NewBatch) -> Batc
     """)
     else return first_reply(clerk, edit tx, reference, fingerprint)
 
+  // This comes first, so that the families that are read can't change.
+  held = catalog.hold_varieties(edit tx)
   lots = checked_lots(clerk, edit tx, reference, new.sales)
-  _ = tx.insert_all(access.edit_lots(clerk), lots)
+  _ = tx.insert_all(access.edit_lots(clerk, held), lots)
   batch
 }
 
@@ -108,7 +110,6 @@ fn checked_lots(clerk: Clerk, edit tx: Tx, batch: Code, sales: [Sale]) -> List<N
     tx.all<Code>("select code from {access.edit_growers(clerk)} where code = any({named_growers})")
   )
 
-  catalog.hold_varieties(edit tx)
   named_varieties = Set.of(sales.map(sale => sale.variety)).keys()
   varieties = tx.all<InFamily>(
     "select code, family from {access.varieties(clerk.bearer)} where code = any({named_varieties})"

@@ -44,13 +44,17 @@ fn list_varieties(caller: AnyAccount, edit tx: Tx, paging: Paging) -> Page<Varie
   tx.page<Variety>(access.varieties(caller.bearer), "code", paging.page())
 }
 
-// Loads share this lock, and a change to a variety takes it alone. Postgres grants it in turn,
-// whereas overlapping loads could keep a variety's row locked for good. The number is arbitrary.
+// Whatever writes lots shares this lock, and a change to a variety takes it alone. Postgres grants
+// it in turn, whereas overlapping loads could keep a variety's row locked for good. The number is
+// arbitrary.
 const varieties_lock = 7_301_126
 
-// Keeps each variety in its family until the transaction ends.
-pub fn hold_varieties(edit tx: Tx) {
+// No variety is being moved, and none will be until the transaction ends.
+pub check VarietiesHeld {}
+
+pub fn hold_varieties(edit tx: Tx) -> VarietiesHeld {
   tx.execute("select pg_advisory_xact_lock_shared({varieties_lock})")
+  VarietiesHeld {}
 }
 
 data NewVariety is Json { name: Name, family: Code }
