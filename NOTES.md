@@ -23,6 +23,7 @@
 16. If every compared lot sold at exactly its rivals' mean price, my premium is exactly zero, whatever
     mix I sold.
 17. Once a withdrawal is answered with a 200 or a 204, no sale counts under that reference, ever.
+18. Loads and withdrawals never make a variety's move fail.
 
 ## Other rules that a user would notice
 - A product is a variety, a stem length and a quality. "Mix" means the mix of products, so a shift
@@ -36,9 +37,10 @@
 - No week is final. A late batch, a withdrawal or moving a variety to another family revises the
   index, the comparisons, the totals, the benchmarks and the summaries at once, and the current week
   is shown as far as it has gone.
-- All loads wait while a variety is moved, which takes about 25 s for each million of its lots. A load
-  that has waited 30 s gets a 503, and can be sent again. If 14 wait on one copy, they hold all of
-  its connections and its reads wait too, unless SQL_POOL is raised.
+- Moving a variety takes about 25 s for each million of its lots.
+- Loads and withdrawals wait while a variety is moved. One that has waited 30 s gets a 503, and can be
+  sent again. If 13 wait beside the move on one copy, they hold all of its connections and its other
+  requests wait too, unless SQL_POOL is raised.
 - The index is 100 in the family's first week with sales, or the first from `base` on. That week is
   compared with none. Its own page of movers doesn't depend on `base`, and a later week may be
   compared with one before `base`.

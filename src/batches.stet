@@ -63,7 +63,8 @@ fn withdraw_batch(clerk: Clerk, edit tx: Tx, reference: Code) -> http.Response {
     """))
   if lots == 0 { return http.json(200, `{"loaded":false}`) }
 
-  tx.execute("delete from {access.edit_lots(clerk)} where batch = {reference}")
+  held = catalog.hold_varieties(edit tx)
+  tx.execute("delete from {access.edit_lots(clerk, held)} where batch = {reference}")
   http.empty(204)
 }
 

@@ -357,3 +357,23 @@ test "a batch that's withdrawn when a move is halfway through it causes no deadl
     expect not since.was_logged("deadlock") and stored_stems() == 1
   })
 }
+
+test "a load or a withdrawal that has waited 30 s for a move gets a 503, and can be sent again" {
+  with_server(() => {
+    clerk = open_auction()
+    load(clerk, "slow", [sale(1, 1, "2026-01-02", variety: "naomi")])
+    load(clerk, "monday", [sale(100, 0.5)])
+    during_move(clerk, 40s, () => {
+      (withdrawal, loading) = tasks.all(
+        () => clerk.delete("/batches/monday"),
+        () => send(clerk, "tuesday", [sale(20, 0.5)]),
+      )
+      expect withdrawal.status() == 503 and loading.status() == 503
+    })
+
+    expect stored_stems() == 101
+    expect clerk.delete("/batches/monday").status() == 204
+    load(clerk, "tuesday", [sale(20, 0.5)])
+    expect stored_stems() == 21
+  })
+}

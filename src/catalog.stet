@@ -52,8 +52,10 @@ const varieties_lock = 7_301_126
 // No variety is being moved, and none will be until the transaction ends.
 pub check VarietiesHeld {}
 
+// Lock the batch's row before this, as every caller does, so that no two can deadlock.
 pub fn hold_varieties(edit tx: Tx) -> VarietiesHeld {
-  tx.execute("select pg_advisory_xact_lock_shared({varieties_lock})")
+  // It's sent at once, since a wait that's sent with the commit can't be canceled.
+  _ = tx.execute_and_count("select pg_advisory_xact_lock_shared({varieties_lock})")
   VarietiesHeld {}
 }
 
