@@ -150,7 +150,9 @@ Lots is tables.Shared { name = "lot" }
 pub fn all_lots(_: Analyst) -> sql.Rows<Lots> { Lots.rows().read_only() }
 
 // A move rewrites lots too, in no set order, so it could deadlock with any other write to them.
-pub fn edit_lots(_: Clerk, _: catalog.VarietiesHeld) -> sql.Writable<Lots, sql.Everyone> { Lots.rows() }
+pub fn edit_lots(_: Clerk, _: catalog.VarietiesHeld) -> sql.Writable<Lots, sql.Everyone> {
+  Lots.rows()
+}
 
 pub fn grower_lots(view: GrowerView) -> sql.Rows<Lots> {
   Lots.rows().where("grower = {view.grower}").read_only()

@@ -1,4 +1,5 @@
 import keys
+import tasks
 import server/scenarios { Reply, TestClient, anonymous }
 import server/test_db
 import server/two_worlds
@@ -420,5 +421,26 @@ test "no route shows a grower anything of her rivals' sales on a day that isn't 
     load(clerk, "known", known)
     _ = worlds.secretly(owner: clerk, outsiders: [ann], () => send(clerk, "secret", secret))
     worlds.also_get(telling_paths + ["/weeks/2027-W09/totals"])
+  })
+}
+
+test "a token can be ended while a grower's summaries are slow" {
+  count = each(14, 100)
+  with_server(() => {
+    (_, ann) = (open_auction(), sign_up_grower("ann"))
+    scene.with_locks("lock table lot", 40s, () => {
+      (statuses, _) = tasks.all(
+        () => tasks.map_index(
+          count,
+          max_tasks: count,
+          _ => ann.get("/growers/ann/summary").status(),
+        ),
+        () => {
+          scenarios.wait(2s)
+          expect scene.admin().with_timeout(1s).delete("/accounts/2/token").end is :status(204)
+        },
+      )
+      expect statuses.has(200) and statuses.all(status => status is 200 | 429)
+    })
   })
 }

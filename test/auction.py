@@ -1,4 +1,4 @@
-"""What the scripts share: starting the built server, and calling it."""
+"""What the scripts share: starting the built server, calling it, and filling an auction."""
 import contextlib
 import json
 import os
@@ -12,8 +12,8 @@ ADMIN_TOKEN = "the-admin-token-for-scripts"
 
 
 class Client:
-    def __init__(self, port, token):
-        self.port, self.token = port, token
+    def __init__(self, port, token, account=None):
+        self.port, self.token, self.account = port, token, account
 
     def call(self, method, path, body=None, expect=(200, 201, 204)):
         request = urllib.request.Request(
@@ -23,7 +23,7 @@ class Client:
             headers={"authorization": f"Bearer {self.token}", "content-type": "application/json"},
         )
         try:
-            reply = urllib.request.urlopen(request, timeout=120)
+            reply = urllib.request.urlopen(request, timeout=600)
         except urllib.error.HTTPError as refusal:
             reply = refusal
         with reply:
@@ -38,8 +38,8 @@ class Client:
         return self.call("PUT", path, body)
 
     def sign_up(self, **account):
-        added = self.call("POST", "/accounts", account)
-        return Client(self.port, self.call("POST", f"/accounts/{added['id']}/token")["token"])
+        added = self.call("POST", "/accounts", account)["id"]
+        return Client(self.port, self.call("POST", f"/accounts/{added}/token")["token"], added)
 
 
 @contextlib.contextmanager
@@ -65,7 +65,9 @@ def server(copy=0):
 
 
 @contextlib.contextmanager
-def timed(what):
+def timed(what, within=None):
     start = time.monotonic()
     yield
-    print(f"{what}: {time.monotonic() - start:.2f} s", flush=True)
+    seconds = time.monotonic() - start
+    print(f"{what}: {seconds:.2f} s", flush=True)
+    assert within is None or seconds <= within, f"it should take at most {within} s"
