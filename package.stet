@@ -15,3 +15,7 @@ limits src/main.stet
 
   // These callers don't look at a token again after sign-in. Use those in src/access.stet.
   nobody may use http.SignedIn.admit, http.Staff.admit, verbs.HasRole.admit
+
+  // A query takes a connection without waiting for a turn, so it's only for a page of a small table.
+  only src/accounts, src/batches, src/catalog may use verbs.Verbs.query
+  only src/index, src/lots, src/totals may use src/access.all_lots, src/access.grower_lots
