@@ -9,7 +9,7 @@
 6. Stem totals agree exactly at every level.
 7. A batch of sales counts whole and once, or not at all, however often it's sent.
 8. A token that's ended or replaced starts nothing more, even by a request that was left open. Work
-   that had already reached the database may finish.
+   that had already reached the database may finish, but a read that was waiting its turn gets a 401.
 9. From each listed week to the next, the index moves by just the change that's reported, which comes
    only from products sold in both of the weeks compared.
 10. Choosing a `base` never alters the change of any week after the first that's listed.
@@ -24,6 +24,7 @@
     mix I sold.
 17. Once a withdrawal is answered with a 200 or a 204, no sale counts under that reference, ever.
 18. Loads and withdrawals never make a variety's move fail.
+19. Nobody's reading stops the clerks' work or the ending of a token.
 
 ## Other rules that a user would notice
 - A product is a variety, a stem length and a quality. "Mix" means the mix of products, so a shift
@@ -39,8 +40,8 @@
   is shown as far as it has gone.
 - Moving a variety takes about 25 s for each million of its lots.
 - Loads and withdrawals wait while a variety is moved. One that has waited 30 s gets a 503, and can be
-  sent again. If 13 wait beside the move on one copy, they hold all of its connections and its other
-  requests wait too, unless SQL_POOL is raised.
+  sent again. Each holds a connection while it waits. If they, the move and any reads take all 14 that
+  a copy has for transactions, its other requests wait too, unless SQL_POOL is raised.
 - The index is 100 in the family's first week with sales, or the first from `base` on. That week is
   compared with none. Its own page of movers doesn't depend on `base`, and a later week may be
   compared with one before `base`.

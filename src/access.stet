@@ -86,7 +86,7 @@ pub AtLeast<rank> is verbs.Caller<Bearer> {
 }
 
 // Someone who may see the lots of the grower in the path: that grower, or the auction's staff.
-pub check GrowerView { pub readonly grower: Code }
+pub check GrowerView { pub readonly bearer: Bearer, pub readonly grower: Code }
 
 pub data OfGrower { grower: Code }
 
@@ -103,7 +103,7 @@ pub GrowerView is verbs.Caller<Bearer> {
       tx.one<Code?>("select grower from {account} where grower = {given.grower}") else none
     }
 
-    GrowerView { grower: error.found(grower) }
+    GrowerView { bearer: by.id, grower: error.found(grower) }
   }
 }
 

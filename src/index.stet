@@ -18,13 +18,14 @@ import ./market { Code, Day, Product, Sold }
 import ./movers { Breakdown }
 import ./period { Against, Period }
 import ./week { Week }
+import ./turns
 
 pub fn add_routes(edit router: http.Router<Bearer>) {
   // A whole history takes about a second for each million of the family's lots.
-  router.with(http.Options { time_limit: 5m, cpu: 60s }, group => {
-    group.query("GET /families/:family/index", show_index)
-    group.query("GET /families/:family/index/:week", explain_week)
-    group.query("GET /families/:family/comparison", show_comparison)
+  router.with(http.Options { time_limit: turns.long_time_limit, cpu: 60s }, group => {
+    group.read("GET /families/:family/index", show_index)
+    group.read("GET /families/:family/index/:week", explain_week)
+    group.read("GET /families/:family/comparison", show_comparison)
   })
 }
 
@@ -36,7 +37,11 @@ data Series is Json { family: Code, weeks: List<Listed> }
 data Listed { point: format.Flat<Point>, direct: Direct?? }
 Listed is Json { writes_null = true }
 
-fn show_index(analyst: Analyst, edit tx: Tx, family: Code, span: Span) -> Series {
+fn show_index(analyst: Analyst, family: Code, span: Span) -> Series {
+  turns.long_read(analyst.bearer, tx => read_index(analyst, edit tx, family, span))
+}
+
+fn read_index(analyst: Analyst, edit tx: Tx, family: Code, span: Span) -> Series {
   var lots = family_lots(analyst, edit tx, family)
 
   // This has all of the lots, since a week may be compared with a period after `to`.
@@ -107,7 +112,11 @@ data Explanation {
 
 Explanation is Json { writes_null = true }
 
-fn explain_week(analyst: Analyst, edit tx: Tx, family: Code, week: Week) -> Explanation {
+fn explain_week(analyst: Analyst, family: Code, week: Week) -> Explanation {
+  turns.long_read(analyst.bearer, tx => read_explanation(analyst, edit tx, family, week))
+}
+
+fn read_explanation(analyst: Analyst, edit tx: Tx, family: Code, week: Week) -> Explanation {
   lots = family_lots(analyst, edit tx, family)
   after = week_sales(edit tx, lots, week)
   if after.is_empty() { fail error.not_found("the family sold nothing in that week") }
@@ -125,7 +134,11 @@ fn explain_week(analyst: Analyst, edit tx: Tx, family: Code, week: Week) -> Expl
 data Periods is http.Query { period: Period, against: Against? = none }
 data FamilyComparison is Json { family: Code, comparison: format.Flat<Comparison> }
 
-fn show_comparison(
+fn show_comparison(analyst: Analyst, family: Code, asked: Periods) -> FamilyComparison {
+  turns.long_read(analyst.bearer, tx => read_comparison(analyst, edit tx, family, asked))
+}
+
+fn read_comparison(
   analyst: Analyst,
   edit tx: Tx,
   family: Code,

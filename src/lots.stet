@@ -12,19 +12,17 @@ import ./access { Bearer, GrowerView, Lots }
 import ./benchmark { Comparison, Supply }
 import ./market { Code, Day, Euros, MeanPrice, Percent, Sale, Sold }
 import ./summary
+import ./turns
 
 const page_size = 200
 
 pub fn add_routes(edit router: http.Router<Bearer>) {
-  router.with(
-    http.Options { cpu: 5s },
-    group => group.query("GET /growers/:grower/lots", list_lots),
-  )
+  router.with(http.Options { cpu: 5s }, group => group.read("GET /growers/:grower/lots", list_lots))
 
   // A summary may cover a whole history, as an index does.
   router.with(
-    http.Options { time_limit: 5m, cpu: 60s },
-    group => group.query("GET /growers/:grower/summary", show_summary),
+    http.Options { time_limit: turns.long_time_limit, cpu: 60s },
+    group => group.read("GET /growers/:grower/summary", show_summary),
   )
 }
 
@@ -49,12 +47,13 @@ fn Lot.public_id(self) -> Text { "{@batch}/{@sale.grower}/{@number}" }
 data ComparedLot { id: Text, batch: Code, sale: format.Flat<Sale>, benchmark: Comparison? }
 ComparedLot is Json { writes_null = true }
 
-fn list_lots(
-  view: GrowerView,
-  edit tx: Tx,
-  filter: Filter,
-  paging: owned.Wanted<page_size>,
-) -> Page<ComparedLot> {
+type Paging = owned.Wanted<page_size>
+
+fn list_lots(view: GrowerView, filter: Filter, paging: Paging) -> Page<ComparedLot> {
+  turns.page_read(view.bearer, tx => read_lots(view, edit tx, filter, paging))
+}
+
+fn read_lots(view: GrowerView, edit tx: Tx, filter: Filter, paging: Paging) -> Page<ComparedLot> {
   rows = filtered_lots(view, filter)
 
   // The cursor shows these keys, so none of them may depend on a rival's lots.
@@ -111,8 +110,12 @@ data Summary {
 
 Summary is Json { writes_null = true }
 
+fn show_summary(view: GrowerView, filter: Filter) -> Summary {
+  turns.long_read(view.bearer, tx => read_summary(view, edit tx, filter))
+}
+
 // The statements see one moment, so they agree even while a batch is being loaded.
-fn show_summary(view: GrowerView, edit tx: Tx, filter: Filter) -> Summary {
+fn read_summary(view: GrowerView, edit tx: Tx, filter: Filter) -> Summary {
   rows = filtered_lots(view, filter)
   Totals { lots, stems, turnover } = row.required(tx.one<Totals>("""
     select count(*) as lots, coalesce(sum(stems), 0) as stems,

@@ -16,6 +16,7 @@ import ./database
 import ./index
 import ./lots
 import ./totals
+import ./turns
 
 fn add_routes(edit router: http.Router<Bearer>) {
   accounts.add_routes(edit router)
@@ -39,6 +40,9 @@ pub fn main() {
 
   http_config = http.Config { max_body: 65_536 }
 
+  // The library sizes its pool by the same setting, with the same default.
+  read_turns = turns.Turns(settings.int("SQL_POOL", 1) else 16)
+
   // Check the settings first, since a migration can't be undone.
   http_config.validate(host)
 
@@ -51,7 +55,7 @@ pub fn main() {
   // connections. Each has its own copy of anything that's created inside this call
   // (`stet doc SERVICE.cores`).
   cores.each(config.core_count(port), _ => {
-    with Db = opened {
+    with Db = opened, settings.Given = settings.give(read_turns) {
       http.serve(
         host,
         port,

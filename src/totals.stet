@@ -10,11 +10,12 @@ import ./access { Analyst, Bearer }
 import ./market { Code, Stems, Turnover }
 import ./rollup { AuctionTotal, ProductTotal }
 import ./week { Week }
+import ./turns
 
 pub fn add_routes(edit router: http.Router<Bearer>) {
   router.with(
-    http.Options { cpu: 5s },
-    group => group.query("GET /weeks/:week/totals", show_totals),
+    http.Options { time_limit: turns.long_time_limit, cpu: 5s },
+    group => group.read("GET /weeks/:week/totals", show_totals),
   )
 }
 
@@ -28,8 +29,12 @@ data WeekTotals is Json {
   days: List<DayTotal>,
 }
 
+fn show_totals(analyst: Analyst, week: Week) -> WeekTotals {
+  turns.long_read(analyst.bearer, tx => read_totals(analyst, edit tx, week))
+}
+
 // The three statements see one moment, so they agree even while a batch is being loaded.
-fn show_totals(analyst: Analyst, edit tx: Tx, week: Week) -> WeekTotals {
+fn read_totals(analyst: Analyst, edit tx: Tx, week: Week) -> WeekTotals {
   lots = access.all_lots(analyst).where("day between {week.monday} and {week.sunday()}")
   products = tx.all<ProductTotal>("""
     select family, variety, length_cm, quality, sum(stems) as stems, sum(stems * price) as turnover
