@@ -1,0 +1,26 @@
+#!/usr/bin/env python3
+"""The largest batch and its withdrawal are sent to two copies, up to 0.15 s apart, in either order."""
+import time
+from concurrent.futures import ThreadPoolExecutor
+
+from auction import server
+
+SALES = 10_000 * [dict(grower="ann", variety="naomi", length_cm=50, quality="A1",
+                       day="2026-06-01", stems=1, price=0.5)]
+
+with server() as admin, server(copy=1) as other_copy, ThreadPoolExecutor(1) as pool:
+    admin.put("/families/rose", name="Roses")
+    admin.put("/varieties/naomi", name="Naomi", family="rose")
+    admin.put("/growers/ann", name="Ann")
+
+    def withdraw(batch, delay):
+        time.sleep(delay)
+        return other_copy.call("DELETE", batch, expect=[200, 204])
+
+    for number, gap in enumerate([-0.15, -0.01, 0, 0.02, 0.04, 0.06, 0.1, 0.15]):
+        batch = f"/batches/try-{number}"
+        withdrawal = pool.submit(withdraw, batch, max(gap, 0))
+        time.sleep(max(-gap, 0))
+        load = admin.call("PUT", batch, {"sales": SALES}, expect=[200, 409])
+        assert (load.get("code"), withdrawal.result()) in [(None, None), ("withdrawn", {"loaded": False})]
+        assert admin.get("/weeks/2026-W23/totals")["stems"] == 0
