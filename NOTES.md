@@ -68,8 +68,10 @@
   contribution may be off by one in its last place, so that they add up.
 - A lot is listed at once, but its `benchmark` is null until its day is over in UTC, whoever asks. It
   appears at midnight by the database's clock, with no step by a clerk.
-- A rival is a grower, however many lots or accounts they have. The benchmark is weighted by stems,
-  and doesn't say how many rivals there were or how much they sold.
+- A rival is a grower, however many lots or accounts they have. The benchmark is weighted by stems.
+  It names no rival, and doesn't say how many there were.
+- A benchmark doesn't keep the rivals' total stems secret. With three rivals who each sold 50 to 1,000
+  stems in fifties, a premium's digits gave their total on 43 days of 100. The owner accepts that.
 - A summary compares just the lots that have a `benchmark` in the list, whoever asks. So it doesn't
   compare one with only one or two rivals, or one whose day isn't over (rules 4, 5 and 11).
 - A summary's premium is rounded once, and a tie goes to the even digit, as a lot's does. It ignores

@@ -328,7 +328,7 @@ test "nor do the ids or cursors of her lots that were loaded among and after the
 }
 
 // Both markets average 0.50 a stem. They differ in rivals, lots, stems, turnover and spread.
-test "a benchmark that's shown doesn't tell how many rivals there were, or how much they sold" {
+test "rivals with the same mean price look the same, however many they are and however much they sold" {
   set_time_limit(10m)
   few = [
     sale(100, 0.3, grower: "bo"),
