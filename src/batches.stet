@@ -46,9 +46,18 @@ fn list_batches(analyst: Analyst, edit tx: Tx, paging: owned.Wanted<500>) -> Pag
   tx.page<Batch>(loaded, "loaded_at desc, reference desc", paging.page())
 }
 
+// A plain Response's body wouldn't be kept for a repeat of an idempotency key.
+data Withdrawal { was_loaded: Bool }
+
+Withdrawal is http.Reply {
+  fn respond(take self) -> http.Response {
+    if @was_loaded { http.empty(204) } else { http.json(200, `{"loaded":false}`) }
+  }
+}
+
 // The batch's own row stays, so that a late load can't bring the sales back. If nothing was loaded,
 // a row with no lots takes the reference instead.
-fn withdraw_batch(clerk: Clerk, edit tx: Tx, reference: Code) -> http.Response {
+fn withdraw_batch(clerk: Clerk, edit tx: Tx, reference: Code) -> Withdrawal {
   account = clerk.bearer.account
 
   // This waits for any load of the same reference to end.
@@ -61,11 +70,11 @@ fn withdraw_batch(clerk: Clerk, edit tx: Tx, reference: Code) -> http.Response {
       withdrawn_at = coalesce(batch.withdrawn_at, excluded.withdrawn_at)
     returning lots
     """))
-  if lots == 0 { return http.json(200, `{"loaded":false}`) }
+  if lots == 0 { return Withdrawal { was_loaded: false } }
 
   held = catalog.hold_varieties(edit tx)
   tx.execute("delete from {access.edit_lots(clerk, held)} where batch = {reference}")
-  http.empty(204)
+  Withdrawal { was_loaded: true }
 }
 
 fn load_batch(clerk: Clerk, edit tx: Tx, reference: Code, new: NewBatch) -> Batch {

@@ -137,6 +137,22 @@ test "a withdrawal closes a reference that nothing was loaded under, and says so
   })
 }
 
+test "an idempotency key repeats a withdrawal's reply, and never for another reference" {
+  with_server(() => {
+    clerk = open_auction()
+    load(clerk, "monday", [sale(100, 0.5)])
+    for (reference, status, body) in [("monday", 204, ""), ("sunday", 200, `{"loaded":false}`)] {
+      keyed = clerk.with_header("idempotency-key", "withdrawing-{reference}")
+      for _ in 0..2 {
+        reply = keyed.delete("/batches/{reference}")
+        expect reply.status() == status and reply.body == body
+      }
+
+      expect keyed.delete("/batches/tuesday").text_at("code") == "key_reused"
+    }
+  })
+}
+
 test "a withdrawal or a load that's refused leaves its reference free" {
   with_server(() => {
     clerk = open_auction()
