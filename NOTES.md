@@ -39,7 +39,7 @@
   index, the comparisons, the totals, the benchmarks and the summaries at once, and the current week
   is shown as far as it has gone.
 - Allow 3 minutes for each million lots of a variety that's moved. Moving 260,000 of an auction's 2.6
-  million has taken 7 to 33 s.
+  million has taken 7 to 35 s.
 - Loads and withdrawals wait while a variety is moved. One that has waited 30 s gets a 503, and can be
   sent again. Each holds a connection while it waits. If they, the move and any reads take all 14 that
   a copy has for transactions, its other requests wait too, unless SQL_POOL is raised.
