@@ -5,7 +5,7 @@ import tasks
 import server/db
 import server/scenarios { TestClient }
 import server/test_db
-import ./scene { load, open_auction, sale, send, sign_up, with_server }
+import ./scene { during_move, load, open_auction, sale, send, sign_up, with_server }
 
 with scenarios
 with Keys, keys.KeyChecks = scene.fake_keys()
@@ -283,26 +283,10 @@ test "a batch that's refused never takes its reference from a good one that race
   })
 }
 
-// Runs `steps` from a second into a move of Naomi, which stops at her lot of 2026-01-02 for a
-// while.
-fn during_move(clerk: TestClient, takes: Duration, steps: concurrent fn()) {
-  scene.with_locks("select id from lot where day = '2026-01-02' for update", takes, () => {
-    (moved, _) = tasks.all(
-      () => clerk.put("/varieties/naomi", `{"name":"Naomi","family":"tulip"}`),
-      () => {
-        scenarios.wait(1s)
-        steps()
-      },
-    )
-    expect moved.status() == 204
-  })
-}
-
 test "a batch that's corrected while its load waits for a move counts once" {
   with_server(() => {
     (clerk, sales) = (open_auction(), [sale(100, 0.5, "2026-06-01")])
-    load(clerk, "slow", [sale(1, 1, "2026-01-02", variety: "naomi")])
-    during_move(clerk, 20s, () => {
+    during_move(20s, () => {
       expect send(clerk.with_timeout(1s), "monday", sales).end is not :status(_)
       _ = clerk.delete("/batches/monday")
       load(clerk, "monday-2", sales)
@@ -326,12 +310,8 @@ test "in any order of loads and withdrawals, nothing counts once a withdrawal is
   actions = drawn + [(:withdraw, last_delay)]
   with_server(() => {
     clerk = open_auction()
-    load(clerk, "slow", [sale(1, 1, "2026-01-02", variety: "naomi")])
-    if is_moving {
-      during_move(clerk, 5s, () => race(clerk, actions))
-    } else {
-      race(clerk, actions)
-    }
+    load(clerk, "other", [sale(1, 1, variety: "naomi")])
+    if is_moving { during_move(5s, () => race(clerk, actions)) } else { race(clerk, actions) }
 
     scenarios.wait(30s)
     expect send(clerk, "monday", [sale(100, 0.5)]).text_at("code") == "withdrawn"
@@ -363,13 +343,17 @@ test "a batch that's withdrawn when a move is halfway through it causes no deadl
   by_index = "options=-c%20enable_seqscan%3Doff%20-c%20enable_bitmapscan%3Doff"
   scene.with_settings(["DATABASE_URL={test_db.url}&{by_index}"], () => {
     clerk = open_auction()
-    load(clerk, "slow", [sale(1, 1, "2026-01-02", variety: "naomi")])
+    load(clerk, "halfway", [sale(1, 1, "2026-01-02", variety: "naomi")])
     load(clerk, "around", [
       sale(10, 1, "2026-01-01", "cas", "naomi"),
       sale(10, 1, "2026-01-03", "ann", "naomi"),
     ])
     since = scenarios.checkpoint()
-    during_move(clerk, 5s, () => expect clerk.delete("/batches/around").status() == 204)
+    scene.during_move_stopped_by(
+      "select id from lot where batch = 'halfway' for update",
+      5s,
+      () => { expect clerk.delete("/batches/around").status() == 204 },
+    )
     expect not since.was_logged("deadlock") and stored_stems() == 1
   })
 }
@@ -377,9 +361,9 @@ test "a batch that's withdrawn when a move is halfway through it causes no deadl
 test "a load or a withdrawal that has waited 30 s for a move gets a 503, and can be sent again" {
   with_server(() => {
     clerk = open_auction()
-    load(clerk, "slow", [sale(1, 1, "2026-01-02", variety: "naomi")])
+    load(clerk, "other", [sale(1, 1, variety: "naomi")])
     load(clerk, "monday", [sale(100, 0.5)])
-    during_move(clerk, 40s, () => {
+    during_move(40s, () => {
       (withdrawal, loading) = tasks.all(
         () => clerk.delete("/batches/monday"),
         () => send(clerk, "tuesday", [sale(20, 0.5)]),

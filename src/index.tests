@@ -1,7 +1,7 @@
 import keys
 import server/scenarios { Reply, TestClient, anonymous }
 import ./market { Sale }
-import ./scene { load, open_auction, sale, sign_up, sign_up_grower, with_server }
+import ./scene { load, move_naomi, open_auction, sale, sign_up, sign_up_grower, with_server }
 
 with scenarios
 with Keys, keys.KeyChecks = scene.fake_keys()
@@ -83,14 +83,14 @@ test "a variety that's moved leaves one family's index and joins the other's, fo
     before = clerk.get("/families/rose/index")
     expect column(before, "index") == "100.0000 200.0000 300.0000"
 
-    expect clerk.put("/varieties/naomi", `{"name":"Naomi","family":"tulip"}`).status() == 204
+    move_naomi(clerk, "tulip")
     expect column(clerk.get("/families/rose/index"), "index") == "100.0000 100.0000"
     expect column(clerk.get("/families/tulip/index"), "index") == "100.0000 400.0000 600.0000"
     expect clerk.get("/families/rose/index/2027-W06").int_at("movers.size") == 1
     expect clerk.get("/families/rose/index/2027-W07").status() == 404
     expect clerk.get("/families/tulip/index/2027-W06").text_at("movers.0.variety") == "naomi"
 
-    expect clerk.put("/varieties/naomi", `{"name":"Naomi","family":"rose"}`).status() == 204
+    move_naomi(clerk, "rose")
     expect clerk.get("/families/rose/index").body == before.body
     expect clerk.get("/families/tulip/index").int_at("weeks.size") == 0
   })

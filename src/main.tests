@@ -4,7 +4,7 @@ import keys
 import random
 import server/scenarios { Reply, TestClient }
 import ./market { Price, Sale }
-import ./scene { load, open_auction, sale, with_server }
+import ./scene { load, move_naomi, open_auction, sale, with_server }
 
 with scenarios
 with Keys, keys.KeyChecks = scene.fake_keys()
@@ -330,7 +330,7 @@ fn check_random_market(seed: Int, batch_size: Int) -> Int {
     load(clerk, "batch-{batch}", sales)
     if batch != withdrawn { lots.extend(sales) }
     if batch == moved_after {
-      expect clerk.put("/varieties/naomi", `{"name":"Naomi","family":"tulip"}`).status() == 204
+      move_naomi(clerk, "tulip")
       tulips.push("naomi")
     }
   }
@@ -536,7 +536,7 @@ fn check_random_periods(seed: Int, batch_size: Int) {
   for is_revised in [false, true] {
     if is_revised {
       expect clerk.delete("/batches/batch-1").status() == 204
-      expect clerk.put("/varieties/naomi", `{"name":"Naomi","family":"tulip"}`).status() == 204
+      move_naomi(clerk, "tulip")
       lots = batches[0]
       tulips.push("naomi")
     }

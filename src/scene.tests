@@ -93,6 +93,11 @@ pub fn load(clerk: TestClient, reference: Str, sales: [Sale]) {
   expect send(clerk, reference, sales).status() == 200
 }
 
+pub fn move_naomi(clerk: TestClient, to: Code) {
+  body = json.object().text("name", "Naomi").text("family", to).finish()
+  expect clerk.put("/varieties/naomi", body).status() == 204
+}
+
 // Follows a list's cursors to its end. `path` has to have a query.
 pub fn all_pages(client: TestClient, path: Str) -> List<Reply> {
   var pages: List<Reply> = [client.get(path)]
@@ -122,4 +127,22 @@ pub fn with_locks(statement: sql.Statement, held_for: Duration, steps: concurren
       steps()
     },
   )
+}
+
+// Runs `steps` from a second into a slow move of Naomi to the tulips. It needs no lots.
+pub fn during_move(takes: Duration, steps: concurrent fn()) {
+  during_move_stopped_by("select code from variety where code = 'naomi' for update", takes, steps)
+}
+
+// The same, with the move held up at the rows that `lock` locks.
+pub fn during_move_stopped_by(lock: sql.Statement, takes: Duration, steps: concurrent fn()) {
+  with_locks(lock, takes, () => {
+    _ = tasks.all(
+      () => move_naomi(admin(), "tulip"),
+      () => {
+        scenarios.wait(1s)
+        steps()
+      },
+    )
+  })
 }

@@ -1,7 +1,7 @@
 import keys
 import tasks
 import server/scenarios
-import ./scene { load, open_auction, sale, sign_up, sign_up_grower, with_server }
+import ./scene { load, move_naomi, open_auction, sale, sign_up, sign_up_grower, with_server }
 
 with scenarios
 with Keys, keys.KeyChecks = scene.fake_keys()
@@ -47,7 +47,7 @@ test "a variety that's moved to another family takes its sales along" {
   with_server(() => {
     clerk = open_auction()
     load(clerk, "monday", [sale(100, 0.5), sale(7, 1, variety: "naomi")])
-    _ = clerk.put("/varieties/naomi", `{"name":"Naomi","family":"tulip"}`)
+    move_naomi(clerk, "tulip")
 
     totals = clerk.get("/weeks/2027-W05/totals")
     expect totals.int_at("families.0.stems") == 100 and totals.int_at("families.1.stems") == 7
@@ -78,7 +78,7 @@ test "a variety that's moved while its sales are loaded is counted once, in its 
     load(clerk, "early", [sale(1, 1, variety: "naomi")])
     _ = simulate(only: [], () => tasks.map_index(3, i => match i {
       0 => load(clerk, "first", [sale(10, 1, variety: "naomi")])
-      1 => expect clerk.put("/varieties/naomi", `{"name":"Naomi","family":"tulip"}`).status() == 204
+      1 => move_naomi(clerk, "tulip")
       else => load(clerk, "second", [sale(100, 1, variety: "naomi")])
     }))
 
