@@ -4,7 +4,7 @@ import server/scenarios { anonymous }
 import server/test_db
 import ./database
 import ./main
-import ./scene { sign_up, sign_up_grower, admin, with_server }
+import ./scene { admin, open_auction, sale, sign_up, sign_up_grower, with_server }
 
 with scenarios
 with Keys, keys.KeyChecks = scene.fake_keys()
@@ -70,6 +70,27 @@ test "an admin who replaces their token just as it's ended is left with none" {
     )
     expect reply.status() is 201 | 401
     expect test_db.rows("select id from account where token_hash is not null").is_empty()
+  })
+}
+
+// Her load refers to her account's row. If `token_hash` were a key, changing it would wait for
+// that.
+test "ending a clerk's token doesn't wait for her load, which still counts" {
+  with_server(() => {
+    (clerk, sales) = (open_auction(), [sale(100, 0.5, "2026-06-01", variety: "naomi")])
+    scene.during_move(5s, () => {
+      _ = tasks.all(
+        () => scene.load(clerk, "waiting", sales),
+        () => {
+          scenarios.wait(1s)
+          expect admin().with_timeout(1s).delete("/accounts/2/token").end is :status(204)
+          expect scene.send(clerk, "next", sales).status() == 401
+          expect test_db.rows("select id from lot").is_empty()
+        },
+      )
+    })
+
+    expect admin().get("/weeks/2026-W23/totals").int_at("stems") == 100
   })
 }
 
