@@ -1,7 +1,9 @@
 import keys
 import server/scenarios { Reply, TestClient, anonymous }
 import ./market { Sale }
-import ./scene { load, move_naomi, open_auction, sale, sign_up, sign_up_grower, with_server }
+import ./scene {
+  fields, load, move_naomi, naomi, open_auction, sale, sign_up, sign_up_grower, with_server,
+}
 
 with scenarios
 with Keys, keys.KeyChecks = scene.fake_keys()
@@ -160,14 +162,12 @@ test "an analyst sees which products moved the index, and which were left out" {
   })
 }
 
-// A lot of Red Naomi on the Monday of a week of 2026, from 23 to 26.
-fn naomi(week: Int, length_cm: market.Length, stems: market.LotStems, price: market.Price) -> Sale {
-  mondays = ["2026-06-01", "2026-06-08", "2026-06-15", "2026-06-22"]
-  sale(stems, price, on: mondays[week - 23], variety: "naomi", length_cm: length_cm)
-}
-
 fn doubling_across_an_odd_week() -> List<Sale> {
-  [naomi(23, 50, 1_000, 0.4), naomi(24, 80, 20, 0.9), naomi(25, 50, 1_000, 0.8)]
+  [
+    naomi("2026-W23", 50, 1_000, 0.4),
+    naomi("2026-W24", 80, 20, 0.9),
+    naomi("2026-W25", 50, 1_000, 0.8),
+  ]
 }
 
 test "a price change is kept across a week that matches nothing" {
@@ -202,7 +202,7 @@ test "a week may be compared with one before the base" {
 test "a week that matched by passing over another isn't passed over itself" {
   with_server(() => {
     clerk = open_auction()
-    load(clerk, "june", doubling_across_an_odd_week() + [naomi(26, 80, 20, 1.8)])
+    load(clerk, "june", doubling_across_an_odd_week() + [naomi("2026-W26", 80, 20, 1.8)])
     roses = clerk.get("/families/rose/index")
     expect column(roses, "index") == "100.0000 100.0000 200.0000 200.0000"
     expect roses.text_at("weeks.3.compared_with") == "2026-W25"
@@ -218,17 +218,17 @@ test "several weeks are passed over, as far as the nearest with a product in com
   with_server(() => {
     clerk = open_auction()
     load(clerk, "june", [
-      naomi(23, 50, 100, 0.4),
-      naomi(24, 80, 100, 0.9),
-      naomi(25, 60, 100, 0.5),
-      naomi(26, 50, 100, 0.5),
+      naomi("2026-W23", 50, 100, 0.4),
+      naomi("2026-W24", 80, 100, 0.9),
+      naomi("2026-W25", 60, 100, 0.5),
+      naomi("2026-W26", 50, 100, 0.5),
     ])
     roses = clerk.get("/families/rose/index")
     expect column(roses, "index") == "100.0000 100.0000 100.0000 125.0000"
     expect column(roses, "compared_with") == `null "2026-W23" "2026-W24" "2026-W23"`
     expect column(roses, "change_percent") == "null null null 25.0000"
 
-    load(clerk, "long", [naomi(26, 80, 100, 0.99)])
+    load(clerk, "long", [naomi("2026-W26", 80, 100, 0.99)])
     revised = clerk.get("/families/rose/index")
     expect revised.text_at("weeks.3.compared_with") == "2026-W24"
     expect revised.json_at("weeks.3.index") == "110.0000"
@@ -242,32 +242,16 @@ test "several weeks are passed over, as far as the nearest with a product in com
 
 // ## Comparisons
 
-// A lot of Red Naomi on the Monday of any week.
-fn naomi_in(
-  week: Str,
-  length_cm: market.Length,
-  stems: market.LotStems,
-  price: market.Price,
-) -> Sale {
-  monday = Week.read(week)?.monday else panic("a test's week is one")
-  sale(stems, price, on: "{monday}", variety: "naomi", length_cm: length_cm)
-}
-
 fn compared(client: TestClient, query: Str) -> Reply {
   client.get("/families/rose/comparison?{query}")
 }
 
-// Several fields, as JSON. Spaces separate their paths, and their values.
-fn fields(reply: Reply, paths: Str) -> Text {
-  paths.words().map(path => reply.json_at(path)).join(" ")
-}
-
 fn longer_roses_a_year_on() -> List<Sale> {
   [
-    naomi_in("2025-W23", 50, 900, 0.2),
-    naomi_in("2025-W23", 80, 100, 0.6),
-    naomi_in("2026-W23", 50, 100, 0.22),
-    naomi_in("2026-W23", 80, 900, 0.66),
+    naomi("2025-W23", 50, 900, 0.2),
+    naomi("2025-W23", 80, 100, 0.6),
+    naomi("2026-W23", 50, 100, 0.22),
+    naomi("2026-W23", 80, 900, 0.66),
   ]
 }
 
@@ -292,8 +276,11 @@ test "a week is compared with a year before, and the mix is told apart from the 
 
 // The 70 cm leaves while it's cheap, and comes back at its first price.
 fn drifting_june() -> List<Sale> {
-  [23, 24, 25, 26].map(week => naomi(week, 50, 1_000, 0.5))
-    + [naomi(23, 70, 1_000, 0.5), naomi(24, 70, 1_000, 0.25), naomi(26, 70, 1_000, 0.5)]
+  [23, 24, 25, 26].map(week => naomi("2026-W{week}", 50, 1_000, 0.5)) + [
+    naomi("2026-W23", 70, 1_000, 0.5),
+    naomi("2026-W24", 70, 1_000, 0.25),
+    naomi("2026-W26", 70, 1_000, 0.5),
+  ]
 }
 
 test "prices that came back show no change, whatever happened in between" {
@@ -311,11 +298,11 @@ test "prices that came back show no change, whatever happened in between" {
 
 fn two_valentines() -> List<Sale> {
   [
-    naomi_in("2025-W06", 50, 100, 0.5),
-    naomi_in("2025-W07", 50, 300, 0.9),
-    naomi_in("2026-W06", 50, 200, 0.8),
-    naomi_in("2026-W07", 50, 200, 1.2),
-    naomi_in("2026-W07", 80, 100, 2),
+    naomi("2025-W06", 50, 100, 0.5),
+    naomi("2025-W07", 50, 300, 0.9),
+    naomi("2026-W06", 50, 200, 0.8),
+    naomi("2026-W07", 50, 200, 1.2),
+    naomi("2026-W07", 80, 100, 2),
   ]
 }
 
@@ -348,8 +335,7 @@ test "a shift among a run's weeks moves a product's price" {
     load(
       clerk,
       "valentines",
-      two_valentines()[..2]
-        + [naomi_in("2026-W06", 50, 300, 0.5), naomi_in("2026-W07", 50, 100, 0.9)],
+      two_valentines()[..2] + [naomi("2026-W06", 50, 300, 0.5), naomi("2026-W07", 50, 100, 0.9)],
     )
     expect fields(compared(clerk, "period=2026-W06..2026-W07"), "change_percent mix_percent")
       == "-25.0000 0.0000"
@@ -360,9 +346,9 @@ test "a year before week 53 is week 52" {
   with_server(() => {
     clerk = open_auction()
     load(clerk, "decembers", [
-      naomi_in("2025-W52", 50, 100, 0.4),
-      naomi_in("2026-W52", 50, 100, 0.44),
-      naomi_in("2026-W53", 50, 100, 0.5),
+      naomi("2025-W52", 50, 100, 0.4),
+      naomi("2026-W52", 50, 100, 0.44),
+      naomi("2026-W53", 50, 100, 0.5),
     ])
     expect fields(compared(clerk, "period=2026-W53"), "against change_percent")
       == `"2025-W52" 25.0000`
@@ -375,7 +361,7 @@ test "a year before week 53 is week 52" {
 test "a year before may reach back past the first day that a sale can have" {
   with_server(() => {
     clerk = open_auction()
-    load(clerk, "old", [naomi_in("1900-W01", 50, 100, 0.4), naomi_in("1901-W01", 50, 100, 0.6)])
+    load(clerk, "old", [naomi("1900-W01", 50, 100, 0.4), naomi("1901-W01", 50, 100, 0.6)])
     expect compared(clerk, "period=1900-W01").status() == 404
     expect fields(compared(clerk, "period=1900-W01..1901-W01"), "against change_percent")
       == `"1899-W01..1900-W01" 25.0000`
@@ -383,11 +369,7 @@ test "a year before may reach back past the first day that a sale can have" {
 }
 
 fn an_odd_week_a_year_before() -> List<Sale> {
-  [
-    naomi_in("2025-W22", 50, 100, 0.4),
-    naomi_in("2025-W23", 80, 20, 0.9),
-    naomi_in("2026-W23", 50, 100, 0.5),
-  ]
+  [naomi("2025-W22", 50, 100, 0.4), naomi("2025-W23", 80, 20, 0.9), naomi("2026-W23", 50, 100, 0.5)]
 }
 
 test "a comparison passes nothing over, and a late batch or a withdrawal revises it" {
@@ -400,7 +382,7 @@ test "a comparison passes nothing over, and a late batch or a withdrawal revises
     expect found.int_at("entered.size") == 1 and found.int_at("entered.0.length_cm") == 50
     expect found.int_at("left.size") == 1 and found.int_at("left.0.length_cm") == 80
 
-    load(clerk, "late", [naomi_in("2025-W23", 50, 100, 0.25)])
+    load(clerk, "late", [naomi("2025-W23", 50, 100, 0.25)])
     expect compared(clerk, "period=2026-W23").json_at("change_percent") == "100.0000"
     expect clerk.delete("/batches/late").status() == 204
     expect compared(clerk, "period=2026-W23").body == found.body
@@ -476,7 +458,7 @@ test "a week with no match a year before has a direct with no change, until a la
     expect roses.json_at("weeks.2.direct")
       == `{"against":"2025-W23","change_percent":null,"mix_percent":null,"matched_percent":0.0000}`
 
-    load(clerk, "late", [naomi_in("2025-W23", 50, 100, 0.25)])
+    load(clerk, "late", [naomi("2025-W23", 50, 100, 0.25)])
     expect clerk.get(path).json_at("weeks.2.direct.change_percent") == "100.0000"
     expect clerk.delete("/batches/late").status() == 204
     expect clerk.get(path).body == roses.body
@@ -486,7 +468,7 @@ test "a week with no match a year before has a direct with no change, until a la
 test "`against` only adds `direct` to the index, and is refused if it's malformed" {
   with_server(() => {
     clerk = open_auction()
-    load(clerk, "june", [naomi(23, 50, 100, 0.4)])
+    load(clerk, "june", [naomi("2026-W23", 50, 100, 0.4)])
     plain = [
       `{"family":"rose","weeks":[{"week":"2026-W23","index":100.0000,"compared_with":null,`,
       `"change_percent":null,"average_price":0.4000,"stems":100,"matched_stems":0,`,
@@ -499,30 +481,5 @@ test "`against` only adds `direct` to the index, and is refused if it's malforme
 
     refusal = clerk.get("/families/rose/index?against=2025")
     expect refusal.status() == 400 and refusal.text_at("field") == "against"
-  })
-}
-
-// It begins on 2999-12-30.
-test "3000-W01 is refused wherever a week is sent, just as 3000-W02 is" {
-  with_server(() => {
-    clerk = open_auction()
-    for (path, status, field) in [
-      ("/weeks/3000-W01/totals", 404, "week"),
-      ("/families/rose/index/3000-W01", 404, "week"),
-      ("/families/rose/index?base=3000-W01", 400, "base"),
-      ("/families/rose/index?to=3000-W01", 400, "to"),
-      ("/families/rose/index?against=3000-W01", 400, "against"),
-      ("/families/rose/comparison?period=3000-W01", 400, "period"),
-      ("/families/rose/comparison?period=2026-W01..3000-W01", 400, "period"),
-      ("/families/rose/comparison?period=2026-W01&against=3000-W01", 400, "against"),
-    ] {
-      refusal = clerk.get(path)
-      expect refusal.status() == status and refusal.text_at("field") == field
-      expect refusal.body == clerk.get(path.replace("3000-W01", "3000-W02")).body
-    }
-
-    for week in ["1900-W01", "2999-W52"] {
-      expect clerk.get("/weeks/{week}/totals").status() == 200
-    }
   })
 }

@@ -1,14 +1,27 @@
 import keys
-import tasks
 import server/scenarios { Reply, TestClient, anonymous }
 import server/test_db
 import server/two_worlds
 import ./database
 import ./main
-import ./scene { load, open_auction, sale, send, sign_up, sign_up_grower, with_server }
+import ./scene {
+  load, open_auction, sale, send, sign_up, sign_up_grower, three_rivals, with_server,
+}
 
 with scenarios
 with Keys, keys.KeyChecks = scene.fake_keys()
+
+// Ann's lot has a premium of 13.9138 among these, and of 4.2954 once `evas_lot` is loaded too.
+fn anns_morning(on: Str) -> List<Sale> {
+  [
+    sale(100, 0.5, on, "ann", "naomi"),
+    sale(150, 0.412, on, "bo", "naomi"),
+    sale(350, 0.455, on, "cas", "naomi"),
+    sale(200, 0.431, on, "dirk", "naomi"),
+  ]
+}
+
+fn evas_lot(on: Str) -> Sale { sale(650, 0.523, on, "eva", "naomi") }
 
 test "a grower sees a premium or a discount once three rivals have sold" {
   with_server(() => {
@@ -61,8 +74,7 @@ test "a lot has the same benchmark on any page and under any filter, and never h
       ("2027-02-03", "avalanche", 0.25),
     ]
     for (on, variety, price) in markets {
-      rivals: List<market.Code> = ["bo", "cas", "dirk"]
-      load(clerk, "rivals-{on}", rivals.map(grower => sale(10, price, on, grower, variety)))
+      load(clerk, "rivals-{on}", three_rivals(price, on, variety))
       load(clerk, "own-{on}", [sale(900, 2, on, "ann", variety), sale(10, 1, on, "ann", variety)])
     }
 
@@ -145,30 +157,22 @@ test "only the grower and the auction's staff see a grower's lots" {
 
 const june_1: Str = "2026-06-01"
 
-fn three_rivals(price: market.Price, on: Str, variety: market.Code) -> List<Sale> {
-  rivals: List<market.Code> = ["bo", "cas", "dirk"]
-  rivals.map(grower => sale(100, price, on, grower, variety))
-}
-
-// Ann's lots, stems, turnover, average price, compared stems and premium.
 fn summary_of(client: TestClient, query: Str = "") -> Text {
   reply = client.get("/growers/ann/summary?{query}")
   expect reply.status() == 200
-  ["lots", "stems", "turnover", "average_price", "compared_stems", "premium_percent"]
-    .map(field => reply.json_at(field))
-    .join(" ")
+  scene.fields(reply, "lots stems turnover average_price compared_stems premium_percent")
 }
 
 test "a summary of one lot has its premium, which a late batch or a withdrawal revises" {
   with_server(() => {
     (clerk, ann) = (open_auction(), sign_up_grower("ann"))
-    load_three_rivals(clerk, june_1)
+    load(clerk, "morning", anns_morning(june_1))
     expect ann.get("/growers/ann/summary").body
       == `{"grower":"ann","lots":1,"stems":100,"turnover":50.000,"average_price":0.5000,`
         + `"compared_stems":100,"premium_percent":13.9138}`
     expect premiums(ann, "") == "13.9138"
 
-    load_fourth_rival(clerk, june_1)
+    load(clerk, "evas", [evas_lot(june_1)])
     expect summary_of(ann) == "1 100 50.000 0.5000 100 4.2954"
 
     expect clerk.delete("/batches/evas").status() == 204
@@ -213,7 +217,7 @@ test "a summary compares a lot only once it has three rivals and its day is over
     (clerk, ann) = (open_auction(), sign_up_grower("ann"))
     two_rivals = three_rivals(0.5, june_1, "avalanche")[..2]
     load(clerk, "thin", [sale(100, 0.7, june_1)] + two_rivals + two_rivals)
-    load_three_rivals(clerk, "2027-03-01")
+    load(clerk, "morning", anns_morning("2027-03-01"))
     scene.set_clock("2027-03-01T23:59:59Z")
     for caller in [ann, clerk] { expect summary_of(caller) == "2 200 120.000 0.6000 0 null" }
 
@@ -242,7 +246,7 @@ test "a summary has no pages" {
 test "a summary of no lots has zeros, and no average or premium" {
   with_server(() => {
     (clerk, ann) = (open_auction(), sign_up_grower("ann"))
-    load_three_rivals(clerk, june_1)
+    load(clerk, "morning", anns_morning(june_1))
     for filter in ["from=2026-06-02", "variety=unknown", "from=2026-06-02&to=2026-06-01"] {
       expect summary_of(ann, filter) == "0 0 0.000 null 0 null"
     }
@@ -251,7 +255,7 @@ test "a summary of no lots has zeros, and no average or premium" {
 
 test "a summary is shown and refused as the list of lots is" {
   with_server(() => {
-    load_three_rivals(open_auction(), june_1)
+    load(open_auction(), "morning", anns_morning(june_1))
     (ann, bo, analyst) = (sign_up_grower("ann"), sign_up_grower("bo"), sign_up("anna", :analyst))
     expect analyst.get("/growers/ann/summary").body == ann.get("/growers/ann/summary").body
     expect analyst.get("/growers/nobody/summary").status() == 404
@@ -355,29 +359,15 @@ test "rivals with the same mean price look the same, however many they are and h
   })
 }
 
-// Ann's lot and three rivals', and then a fourth's in a batch of its own.
-fn load_three_rivals(clerk: TestClient, on: Str) {
-  load(clerk, "morning", [
-    sale(100, 0.5, on, "ann", "naomi"),
-    sale(150, 0.412, on, "bo", "naomi"),
-    sale(350, 0.455, on, "cas", "naomi"),
-    sale(200, 0.431, on, "dirk", "naomi"),
-  ])
-}
-
-fn load_fourth_rival(clerk: TestClient, on: Str) {
-  load(clerk, "evas", [sale(650, 0.523, on, "eva", "naomi")])
-}
-
 test "a lot of today or tomorrow is listed at once, with no benchmark for anyone" {
   on = each("2027-03-01", "2027-03-02")
   with_server(() => {
     (clerk, ann, analyst) = (open_auction(), sign_up_grower("ann"), sign_up("anna", :analyst))
-    load_three_rivals(clerk, on)
+    load(clerk, "morning", anns_morning(on))
     before = ann.get("/growers/ann/lots")
     expect before.int_at("items.0.stems") == 100 and before.json_at("items.0.benchmark") == "null"
 
-    load_fourth_rival(clerk, on)
+    load(clerk, "evas", [evas_lot(on)])
     expect ann.get("/growers/ann/lots").body == before.body
     for staff in [analyst, clerk, scene.admin()] {
       expect staff.get("/growers/ann/lots").body == before.body
@@ -390,8 +380,8 @@ test "a lot of today or tomorrow is listed at once, with no benchmark for anyone
 test "the benchmark appears at midnight in UTC, and a withdrawal or a late batch still revises it" {
   with_server(() => {
     (clerk, ann) = (open_auction(), sign_up_grower("ann"))
-    load_three_rivals(clerk, "2027-03-01")
-    load_fourth_rival(clerk, "2027-03-01")
+    load(clerk, "morning", anns_morning("2027-03-01"))
+    load(clerk, "evas", [evas_lot("2027-03-01")])
     scene.set_clock("2027-03-01T23:59:59Z")
     expect ann.get("/growers/ann/lots").json_at("items.0.benchmark") == "null"
 
@@ -403,7 +393,7 @@ test "the benchmark appears at midnight in UTC, and a withdrawal or a late batch
     expect ann.get("/growers/ann/lots").json_at("items.0.benchmark")
       == `{"price":0.4389,"premium_percent":13.9138}`
 
-    load(clerk, "evas-again", [sale(650, 0.523, "2027-03-01", "eva", "naomi")])
+    load(clerk, "evas-again", [evas_lot("2027-03-01")])
     expect ann.get("/growers/ann/lots").json_at("items.0.benchmark") == of_four
   })
 }
@@ -421,26 +411,5 @@ test "no route shows a grower anything of her rivals' sales on a day that isn't 
     load(clerk, "known", known)
     _ = worlds.secretly(owner: clerk, outsiders: [ann], () => send(clerk, "secret", secret))
     worlds.also_get(telling_paths + ["/weeks/2027-W09/totals"])
-  })
-}
-
-test "a token can be ended while a grower's summaries are slow" {
-  count = each(14, 100)
-  with_server(() => {
-    (_, ann) = (open_auction(), sign_up_grower("ann"))
-    scene.with_locks("lock table lot", 40s, () => {
-      (statuses, _) = tasks.all(
-        () => tasks.map_index(
-          count,
-          max_tasks: count,
-          _ => ann.get("/growers/ann/summary").status(),
-        ),
-        () => {
-          scenarios.wait(2s)
-          expect scene.admin().with_timeout(1s).delete("/accounts/2/token").end is :status(204)
-        },
-      )
-      expect statuses.has(200) and statuses.all(status => status is 200 | 429)
-    })
   })
 }

@@ -12,6 +12,7 @@ import ./access { Role }
 import ./database
 import ./main as server
 import ./market { Code, Day, Length, LotStems, Price, Quality, Sale }
+import ./week { Week }
 
 const admin_token: Str = "the admin's token for tests"
 
@@ -85,6 +86,24 @@ pub fn sale(
   Sale { grower, variety, length_cm, quality, day: day(on), stems, price }
 }
 
+// A lot of Red Naomi on the Monday of `week`.
+pub fn naomi(
+  week: Str,
+  length_cm: Length,
+  stems: LotStems,
+  price: Price,
+  grower: Code = "ann",
+) -> Sale {
+  monday = Week.read(week)?.monday else panic("a test's week is one")
+  sale(stems, price, "{monday}", grower, "naomi", length_cm)
+}
+
+// Bo, Cas and Dirk each sell 100 stems.
+pub fn three_rivals(price: Price, on: Str, variety: Code) -> List<Sale> {
+  rivals: List<Code> = ["bo", "cas", "dirk"]
+  rivals.map(grower => sale(100, price, on, grower, variety))
+}
+
 pub fn send(clerk: TestClient, reference: Str, sales: [Sale]) -> Reply {
   clerk.put("/batches/{reference}", json.object().put("sales", sales).finish())
 }
@@ -96,6 +115,11 @@ pub fn load(clerk: TestClient, reference: Str, sales: [Sale]) {
 pub fn move_naomi(clerk: TestClient, to: Code) {
   body = json.object().text("name", "Naomi").text("family", to).finish()
   expect clerk.put("/varieties/naomi", body).status() == 204
+}
+
+// Several fields, as JSON. Spaces separate their paths, and their values.
+pub fn fields(reply: Reply, paths: Str) -> Text {
+  paths.words().map(path => reply.json_at(path)).join(" ")
 }
 
 // Follows a list's cursors to its end. `path` has to have a query.

@@ -85,6 +85,20 @@ test "one caller's long reads hold up no one's load, withdrawal, lots or summary
   })
 }
 
+test "a token can be ended while a grower's summaries are slow" {
+  count = each(14, 100)
+  scene.with_server(() => {
+    (_, ann) = (open_auction(), scene.sign_up_grower("ann"))
+    with_locks("lock table lot", 40s, () => {
+      statuses = ask_at_once(List.filled(count, ann), "/growers/ann/summary", () => {
+        expect promptly(admin()).delete("/accounts/2/token").end is :status(204)
+      })
+
+      expect statuses.has(200) and statuses.all(status => status is 200 | 429)
+    })
+  })
+}
+
 test "one caller's many reads all succeed if they're quick" {
   scene.with_server(() => {
     statuses = ask_at_once(List.filled(100, open_auction()), "/growers/ann/summary", () => {})

@@ -1,4 +1,6 @@
-import ./scene { day }
+import keys
+import server/scenarios
+import ./scene { day, open_auction, with_server }
 
 expect "{Week.of(day("2027-02-01"))}" == "2027-W05"
 expect "{Week.of(day("2027-02-07"))}" == "2027-W05"
@@ -36,4 +38,30 @@ test "a year before each week is the same number in the ISO year before, and W52
         == if number == 53 { "{year - 1}-W52" } else { "{year - 1}-W{number.zero_pad(2)}" }
     }
   }
+}
+
+// It begins on 2999-12-30.
+test "3000-W01 is refused wherever a week is sent, just as 3000-W02 is"
+    with scenarios, Keys, keys.KeyChecks = scene.fake_keys() {
+  with_server(() => {
+    clerk = open_auction()
+    for (path, status, field) in [
+      ("/weeks/3000-W01/totals", 404, "week"),
+      ("/families/rose/index/3000-W01", 404, "week"),
+      ("/families/rose/index?base=3000-W01", 400, "base"),
+      ("/families/rose/index?to=3000-W01", 400, "to"),
+      ("/families/rose/index?against=3000-W01", 400, "against"),
+      ("/families/rose/comparison?period=3000-W01", 400, "period"),
+      ("/families/rose/comparison?period=2026-W01..3000-W01", 400, "period"),
+      ("/families/rose/comparison?period=2026-W01&against=3000-W01", 400, "against"),
+    ] {
+      refusal = clerk.get(path)
+      expect refusal.status() == status and refusal.text_at("field") == field
+      expect refusal.body == clerk.get(path.replace("3000-W01", "3000-W02")).body
+    }
+
+    for week in ["1900-W01", "2999-W52"] {
+      expect clerk.get("/weeks/{week}/totals").status() == 200
+    }
+  })
 }
