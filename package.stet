@@ -10,7 +10,7 @@ limits src/main.stet
   only src/lots may use src/access.lots_for_benchmarks
   nobody may use db.unchecked
 
-  // This has the rivals' totals, which no grower may see.
+  // This has the rivals' totals, which no reply may show.
   only src/benchmark, src/summary may use src/benchmark.sold_by_rivals
 
   // These callers don't look at a token again after sign-in. Use those in src/access.stet.

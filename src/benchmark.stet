@@ -21,9 +21,9 @@ pub fn Supply.of(lot: Sale) -> Supply {
   Supply { grower: lot.grower, product: lot.product(), day: lot.day, sold }
 }
 
-// All that a grower learns of their rivals. It leaves out how many there were and how much they
-// sold, which would help to work out one of their prices.
-pub data Comparison is Json { price: MeanPrice, premium_percent: Percent }
+// All that a grower is shown of their rivals. It has no count of them and no totals, though in a
+// small market its digits can give away their total stems.
+pub data Benchmark is Json { price: MeanPrice, premium_percent: Percent }
 
 spec fn competes(other: Supply, own: Supply) -> Bool {
   other.grower != own.grower and other.day == own.day and other.product == own.product
@@ -53,7 +53,7 @@ pub spec fn rival_turnover(own: Supply, supplies: [Supply]) -> Int {
 }
 
 // The lot's `price` and the rivals' `turnover` are in thousandths of a euro.
-spec fn is_right(shown: Comparison, price: Int, stems: Int, turnover: Int) -> Bool {
+spec fn is_right(shown: Benchmark, price: Int, stems: Int, turnover: Int) -> Bool {
   stems >= 1
     and turnover >= 1
     and is_half_up(shown.price.units, 10 * turnover, stems)
@@ -62,7 +62,7 @@ spec fn is_right(shown: Comparison, price: Int, stems: Int, turnover: Int) -> Bo
 
 // It's shown exactly when there are three rivals. Its figures come from their equivalent lots
 // alone, and are right to their last digit.
-pub spec fn is_benchmark(benchmark: Comparison?, lot: Sale, supplies: [Supply]) -> Bool {
+pub spec fn is_benchmark(benchmark: Benchmark?, lot: Sale, supplies: [Supply]) -> Bool {
   own = Supply.of(lot)
   (benchmark is not none) == has_three_rivals(own, supplies)
     and if benchmark is some(shown) {
@@ -71,15 +71,15 @@ pub spec fn is_benchmark(benchmark: Comparison?, lot: Sale, supplies: [Supply]) 
 }
 
 // None if the benchmark is withheld.
-pub fn compare(lot: Sale, supplies: [Supply]) -> Comparison? {
+pub fn compare(lot: Sale, supplies: [Supply]) -> Benchmark? {
   claim is_benchmark(result, lot, supplies)
 
   sold = try sold_by_rivals(Supply.of(lot), supplies)
-  Comparison { price: sold.mean_price(), premium_percent: premium(lot.price, sold) }
+  Benchmark { price: sold.mean_price(), premium_percent: premium(lot.price, sold) }
 }
 
-// None if the benchmark is withheld. A grower may learn the mean price of these totals, but never
-// the totals themselves.
+// None if the benchmark is withheld. A reply may have the mean price of these totals, and a premium
+// on it, but not the totals themselves.
 pub fn sold_by_rivals(own: Supply, supplies: [Supply]) -> Sold? {
   claim (result is not none) == has_three_rivals(own, supplies)
   claim if result is some(sold) {
@@ -113,7 +113,7 @@ pub proof fn only_equivalents_count(own: Supply, supplies: [Supply], same: [Supp
 }
 
 // Two markets look the same to a grower if both have too few rivals, or if both have enough and
-// their mean price is the same. So nothing else about the rivals can be read from a benchmark.
+// their mean price is the same. That doesn't hide their totals, since few may fit that price.
 pub proof fn shows_only_the_mean_price(lot: Sale, own: Supply, a: [Supply], b: [Supply]) {
   require own == Supply.of(lot)
   require has_three_rivals(own, a) == has_three_rivals(own, b)
@@ -134,10 +134,10 @@ pub proof fn shows_only_the_mean_price(lot: Sale, own: Supply, a: [Supply], b: [
 
 proof fn same_mean_same_figures(
   price: Int,
-  x: Comparison,
+  x: Benchmark,
   stems_x: Int,
   turnover_x: Int,
-  y: Comparison,
+  y: Benchmark,
   stems_y: Int,
   turnover_y: Int,
 ) {

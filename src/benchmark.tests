@@ -10,8 +10,8 @@ test "the benchmark is the rivals' mean price by the stem, whatever my other lot
   price: Price,
 ) {
   others = (two_rivals() + [sale(200, 0.65, grower: "dirk"), sale(stems, price)]).map(Supply.of)
-  expect compare(sale(10, 0.6), others) == Comparison { price: 0.5, premium_percent: 20 }
-  expect compare(sale(10, 0.45), others) == Comparison { price: 0.5, premium_percent: -10 }
+  expect compare(sale(10, 0.6), others) == Benchmark { price: 0.5, premium_percent: 20 }
+  expect compare(sale(10, 0.45), others) == Benchmark { price: 0.5, premium_percent: -10 }
 }
 
 test "none of these makes a third rival" {

@@ -1,10 +1,10 @@
 // Chooses the earlier week that a week of one family is compared with.
-import ./link { WeekSales }
+import ./link { SalesByProduct }
 import ./market { Product }
 import ./week { Week }
 
 // The one with no `week` and no sales stands for the time before the family's first.
-pub data Candidate { week: Week?, sales: WeekSales }
+pub data Candidate { week: Week?, sales: SalesByProduct }
 
 // The weeks that the next one may be compared with, oldest first: the last that matched, and those
 // since, which matched nothing. So the index is at the same level in all of them.
@@ -20,24 +20,24 @@ pub fn Candidates.new() -> Candidates {
   Candidates { weeks: [Candidate { week: none, sales: Map() }], odd_products: Set() }
 }
 
-spec fn overlaps(before: WeekSales, after: WeekSales) -> Bool {
+spec fn overlaps(before: SalesByProduct, after: SalesByProduct) -> Bool {
   any product, _ in before { after.has(product) }
 }
 
-pub fn have_common_product(before: WeekSales, after: WeekSales) -> Bool {
+pub fn have_common_product(before: SalesByProduct, after: SalesByProduct) -> Bool {
   claim result == overlaps(before, after)
 
   before.any((product, _) => after.has(product))
 }
 
-fn Candidates.has_match(self, sales: WeekSales) -> Bool {
+fn Candidates.has_match(self, sales: SalesByProduct) -> Bool {
   claim result == @weeks.any(earlier => overlaps(earlier.sales, sales))
 
   sales.any((product, _) => @weeks[0].sales.has(product) or @odd_products.has(product))
 }
 
 // The nearest that has a product in common with `sales`, or the last if none has.
-pub fn Candidates.choose(self, sales: WeekSales) -> read Candidate {
+pub fn Candidates.choose(self, sales: SalesByProduct) -> read Candidate {
   from self
 
   claim never panics
@@ -52,7 +52,7 @@ pub fn Candidates.choose(self, sales: WeekSales) -> read Candidate {
 }
 
 // Takes the next week in which the family sold anything.
-pub fn Candidates.add(edit self, week: Week, take sales: WeekSales) {
+pub fn Candidates.add(edit self, week: Week, take sales: SalesByProduct) {
   // A week that matched is never passed over, and one that didn't shuts out no other.
   claim {
     added = Candidate { week, sales: old sales }

@@ -2,7 +2,7 @@
 // rounding a published figure never affects a later one.
 import json { Json }
 import ./candidates { Candidate, Candidates }
-import ./link { Link, WeekSales, only_mix_changed }
+import ./link { Link, SalesByProduct, only_mix_changed }
 import ./market { MeanPrice, Percent }
 import ./rounding
 import ./week { Week }
@@ -33,7 +33,7 @@ fn level(log_level: Int) -> Level? {
 }
 
 // Takes the next week in which the family sold anything.
-pub fn Chain.add(edit self, week: Week, take sales: WeekSales) -> Point {
+pub fn Chain.add(edit self, week: Week, take sales: SalesByProduct) -> Point {
   require not sales.is_empty()
 
   spec compared = (old @candidates).choose(old sales)
@@ -92,12 +92,13 @@ pub fn Chain.add(edit self, week: Week, take sales: WeekSales) -> Point {
   }
 }
 
-// A week that matches nothing hides no price change. If the next week has none of its products, it
-// gets the same index and change as if the odd week had had no sales. This is only for the proof.
-pub fn odd_week_hides_nothing(
+// If a week matches nothing and the next has none of its products, that next week gets the same
+// index and change as if the odd week had had no sales. If the two do share a product, they're
+// compared, which can hide a change in the others. This is only for the proof.
+pub fn unrelated_week_is_passed_over(
   chain: Chain,
-  odd: (Week, WeekSales),
-  next: (Week, WeekSales),
+  odd: (Week, SalesByProduct),
+  next: (Week, SalesByProduct),
 ) -> Bool {
   require not odd.1.is_empty(), not next.1.is_empty()
   require odd.1.all((product, _) => not next.1.has(product))

@@ -2,7 +2,7 @@
 // sales come into it, so it can't drift as the chain does.
 import format
 import json { Json }
-import ./link { Link, WeekSales, only_mix_changed }
+import ./link { Link, SalesByProduct, only_mix_changed }
 import ./market { Percent, Sold }
 import ./movers { Breakdown, Figures }
 import ./period { Period }
@@ -11,13 +11,13 @@ import ./rounding
 // What a family sold in a period, which is never nothing.
 pub type PeriodSales {
   pub readonly period: Period,
-  pub readonly products: WeekSales,
+  pub readonly products: SalesByProduct,
   pub readonly total: Sold,
 }
   claim @total.stems == @products.values().sum(sold => sold.stems)
   claim @total.turnover.units == @products.values().sum(sold => sold.turnover.units)
 
-pub fn PeriodSales.of(period: Period, take products: WeekSales) -> PeriodSales? {
+pub fn PeriodSales.of(period: Period, take products: SalesByProduct) -> PeriodSales? {
   claim (result is none) == (old products).is_empty()
   claim if result is some(sales) {
     sales.period == period and identical(sales.products, old products)

@@ -1,7 +1,7 @@
 import ./link { Lot, lot, rose, week_of }
 import ./period { period_of }
 
-fn sales_of(take products: WeekSales) -> PeriodSales {
+fn sales_of(take products: SalesByProduct) -> PeriodSales {
   PeriodSales.of(period_of("2026-W23"), products) else panic("a test's period has sales")
 }
 

@@ -13,7 +13,7 @@ import ./access { Analyst, Bearer, Lots }
 import ./candidates { Candidates, have_common_product }
 import ./chain { Chain, Point }
 import ./comparison { Comparison, Direct, PeriodSales }
-import ./link { WeekSales }
+import ./link { SalesByProduct }
 import ./market { Code, Day, Product, Sold }
 import ./movers { Breakdown }
 import ./period { Against, Period }
@@ -77,7 +77,7 @@ fn list_week(
   edit chain: Chain,
   edit yardstick: Yardstick,
   week: Week,
-  take sales: WeekSales,
+  take sales: SalesByProduct,
 ) -> Listed {
   direct = yardstick.direct(edit tx, week, sales)
   Listed { point: format.Flat(chain.add(week, sales)), direct }
@@ -92,7 +92,7 @@ type Yardstick {
   sales: PeriodSales? = none,
 }
 
-fn Yardstick.direct(edit self, edit tx: Tx, week: Week, sales: WeekSales) -> Direct?? {
+fn Yardstick.direct(edit self, edit tx: Tx, week: Week, sales: SalesByProduct) -> Direct?? {
   period = (try @against).period_for(Period.of(week))
   if @period != period {
     @period = period
@@ -157,7 +157,12 @@ fn read_comparison(
 // Whether a week matched can depend on any number of earlier ones. But nothing that comes before
 // two neighbors with a product in common affects the later of them, or any week after it. So this
 // goes back to the nearest such pair, which `week` is usually in, and works forward from there.
-fn candidates_for(edit tx: Tx, lots: sql.Rows<Lots>, week: Week, sales: WeekSales) -> Candidates {
+fn candidates_for(
+  edit tx: Tx,
+  lots: sql.Rows<Lots>,
+  week: Week,
+  sales: SalesByProduct,
+) -> Candidates {
   var start = week, start_sales = copy sales
   while last_week_before(edit tx, lots, start) is some(earlier) {
     start = earlier
@@ -194,7 +199,7 @@ fn last_week_before(edit tx: Tx, lots: sql.Rows<Lots>, week: Week) -> Week? {
   )
 }
 
-fn week_sales(edit tx: Tx, lots: sql.Rows<Lots>, week: Week) -> WeekSales {
+fn week_sales(edit tx: Tx, lots: sql.Rows<Lots>, week: Week) -> SalesByProduct {
   product_sales(edit tx, lots, Period.of(week))
 }
 
@@ -204,7 +209,7 @@ fn period_sales(edit tx: Tx, lots: sql.Rows<Lots>, period: Period) -> PeriodSale
 
 data ProductSales is Row { product: Product, sold: Sold }
 
-fn product_sales(edit tx: Tx, lots: sql.Rows<Lots>, period: Period) -> WeekSales {
+fn product_sales(edit tx: Tx, lots: sql.Rows<Lots>, period: Period) -> SalesByProduct {
   rows = tx.all<ProductSales>("""
     select variety, length_cm, quality, sum(stems) as stems, sum(stems * price) as turnover
     from {lots} where day between {period.first.monday} and {period.last.sunday()}

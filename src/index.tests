@@ -188,6 +188,18 @@ test "a price change is kept across a week that matches nothing" {
   })
 }
 
+test "a week that matches nothing hides a price change if the next has one of its products" {
+  with_server(() => {
+    clerk = open_auction()
+    load(clerk, "june", doubling_across_an_odd_week() + [naomi("2026-W25", 80, 20, 0.9)])
+    roses = clerk.get("/families/rose/index")
+    expect column(roses, "index") == "100.0000 100.0000 100.0000"
+    expect fields(roses, "weeks.2.compared_with weeks.2.change_percent") == `"2026-W24" 0.0000`
+    expect compared(clerk, "period=2026-W25&against=2026-W23").json_at("change_percent")
+      == "100.0000"
+  })
+}
+
 test "a week may be compared with one before the base" {
   with_server(() => {
     clerk = open_auction()

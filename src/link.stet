@@ -6,8 +6,8 @@ import ./market { Percent, Product, Sold }
 
 pub const one = 1_000_000_000_000
 
-// A run of weeks is summed and linked as if it were one.
-pub type WeekSales = Map<Product, Sold>
+// What a family sold in a week, or in a run of weeks, which is summed and linked as if it were one.
+pub type SalesByProduct = Map<Product, Sold>
 
 pub data Match { product: Product, before: Sold, after: Sold }
 
@@ -35,13 +35,13 @@ pub spec fn is_same_price(a: Sold, b: Sold) -> Bool {
 }
 
 // No product that was sold in both weeks has a new price, whatever happened to the quantities.
-pub spec fn only_mix_changed(before: WeekSales, after: WeekSales) -> Bool {
+pub spec fn only_mix_changed(before: SalesByProduct, after: SalesByProduct) -> Bool {
   every product, earlier in before {
     if after.get(product) is some(later) { is_same_price(earlier, later) }
   }
 }
 
-pub fn Link.between(before: WeekSales, after: WeekSales) -> Link {
+pub fn Link.between(before: SalesByProduct, after: SalesByProduct) -> Link {
   // The terms are the products that were sold in both weeks, once each, and no others.
   claim every term in result.terms {
     before.get(term.matched.product) == term.matched.before
@@ -60,7 +60,7 @@ pub fn Link.between(before: WeekSales, after: WeekSales) -> Link {
   Link.of(matches(before, after))
 }
 
-fn matches(before: WeekSales, after: WeekSales) -> List<Match> {
+fn matches(before: SalesByProduct, after: SalesByProduct) -> List<Match> {
   claim every found in result {
     before.get(found.product) == found.before and after.get(found.product) == found.after
   }

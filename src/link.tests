@@ -7,7 +7,7 @@ pub data Lot { length_cm: FewLengths, stems: LotStems, price: Price }
 pub type FewLengths = Int where 50 <= it <= 55
 
 // A later lot replaces an earlier one of the same length.
-pub fn week_of(lots: [Lot]) -> WeekSales {
+pub fn week_of(lots: [Lot]) -> SalesByProduct {
   Map.of(
     lots,
     lot => (rose(lot.length_cm), Sold { stems: lot.stems, turnover: lot.price * lot.stems }),

@@ -9,7 +9,7 @@ import server/owned
 import server/row
 import server/verbs { Verbs }
 import ./access { Bearer, GrowerView, Lots }
-import ./benchmark { Comparison, Supply }
+import ./benchmark { Benchmark, Supply }
 import ./market { Code, Day, Euros, MeanPrice, Percent, Sale, Sold }
 import ./summary
 import ./turns
@@ -44,7 +44,7 @@ data Lot is Row { id: Int, batch: Code, number: Int, loaded_at: Moment, sale: Sa
 
 fn Lot.public_id(self) -> Text { "{@batch}/{@sale.grower}/{@number}" }
 
-data ComparedLot { id: Text, batch: Code, sale: format.Flat<Sale>, benchmark: Comparison? }
+data ComparedLot { id: Text, batch: Code, sale: format.Flat<Sale>, benchmark: Benchmark? }
 ComparedLot is Json { writes_null = true }
 
 type Paging = owned.Wanted<page_size>

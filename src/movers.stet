@@ -1,7 +1,7 @@
 // Shares a week's change out among the products that caused it.
 import format
 import json { Json }
-import ./link { Link, Term, WeekSales }
+import ./link { Link, Term, SalesByProduct }
 import ./market { MeanPrice, Percent, Product, Sold }
 import ./rounding
 
@@ -41,14 +41,14 @@ pub Breakdown is Json { writes_null = true }
 
 // Whether `listed` is the products of `sales` that aren't in `other`, once each, with their
 // figures.
-spec fn lists_unmatched(listed: [Unmatched], sales: WeekSales, other: WeekSales) -> Bool {
+spec fn lists_unmatched(listed: [Unmatched], sales: SalesByProduct, other: SalesByProduct) -> Bool {
   (every each in listed { shows(each.figures.value, sales.get(each.product.value)) })
     and every product, _ in sales {
       listed.count(each => each.product.value == product) == if other.has(product) { 0 } else { 1 }
     }
 }
 
-pub fn break_down(before: WeekSales, after: WeekSales) -> Breakdown {
+pub fn break_down(before: SalesByProduct, after: SalesByProduct) -> Breakdown {
   claim result.change_percent == Link.between(before, after).change_percent()
   claim result.movers == ranked(Link.between(before, after))
   claim result.movers.sum(mover => mover.contribution) == (result.change_percent else 0)
@@ -150,7 +150,7 @@ fn Mover.of(term: Term, contribution: Percent) -> Mover {
 }
 
 // The products of one week that weren't sold in the other.
-fn unmatched(sales: WeekSales, other: WeekSales) -> List<Unmatched> {
+fn unmatched(sales: SalesByProduct, other: SalesByProduct) -> List<Unmatched> {
   claim lists_unmatched(result, sales, other)
 
   sales.filter_map((product, sold) => {
