@@ -107,6 +107,17 @@ pub GrowerView is verbs.Caller<Bearer> {
   }
 }
 
+// A caller who may read lots. Those reads wait for a turn, and then check the token once more.
+pub trait Reader: verbs.Caller<Bearer> { signed_in(self) -> Bearer uses nothing }
+
+pub AtLeast<rank> is Reader {
+  fn signed_in(self) -> Bearer { @bearer }
+}
+
+pub GrowerView is Reader {
+  fn signed_in(self) -> Bearer { @bearer }
+}
+
 // ## Tables
 
 pub type Accounts {}

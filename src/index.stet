@@ -8,7 +8,6 @@ import sql { Row }
 import time { Date }
 import server/db { Tx }
 import server/http
-import server/verbs { Verbs }
 import ./access { Analyst, Bearer, Lots }
 import ./candidates { Candidates, have_common_product }
 import ./chain { Chain, Point }
@@ -22,11 +21,9 @@ import ./turns
 
 pub fn add_routes(edit router: http.Router<Bearer>) {
   // A whole history takes about a second for each million of the family's lots.
-  router.with(http.Options { time_limit: turns.long_time_limit, cpu: 60s }, group => {
-    group.read("GET /families/:family/index", show_index)
-    group.read("GET /families/:family/index/:week", explain_week)
-    group.read("GET /families/:family/comparison", show_comparison)
-  })
+  turns.add_long_read(edit router, "GET /families/:family/index", cpu: 60s, show_index)
+  turns.add_long_read(edit router, "GET /families/:family/index/:week", cpu: 60s, explain_week)
+  turns.add_long_read(edit router, "GET /families/:family/comparison", cpu: 60s, show_comparison)
 }
 
 // The index is 100 in the first week that has sales, from `base` on.
@@ -37,11 +34,7 @@ data Series is Json { family: Code, weeks: List<Listed> }
 data Listed { point: format.Flat<Point>, direct: Direct?? }
 Listed is Json { writes_null = true }
 
-fn show_index(analyst: Analyst, family: Code, span: Span) -> Series {
-  turns.long_read(analyst.bearer, tx => read_index(analyst, edit tx, family, span))
-}
-
-fn read_index(analyst: Analyst, edit tx: Tx, family: Code, span: Span) -> Series {
+fn show_index(analyst: Analyst, edit tx: Tx, family: Code, span: Span) -> Series {
   var lots = family_lots(analyst, edit tx, family)
 
   // This has all of the lots, since a week may be compared with a period after `to`.
@@ -112,11 +105,7 @@ data Explanation {
 
 Explanation is Json { writes_null = true }
 
-fn explain_week(analyst: Analyst, family: Code, week: Week) -> Explanation {
-  turns.long_read(analyst.bearer, tx => read_explanation(analyst, edit tx, family, week))
-}
-
-fn read_explanation(analyst: Analyst, edit tx: Tx, family: Code, week: Week) -> Explanation {
+fn explain_week(analyst: Analyst, edit tx: Tx, family: Code, week: Week) -> Explanation {
   lots = family_lots(analyst, edit tx, family)
   after = week_sales(edit tx, lots, week)
   if after.is_empty() { fail error.not_found("the family sold nothing in that week") }
@@ -134,11 +123,7 @@ fn read_explanation(analyst: Analyst, edit tx: Tx, family: Code, week: Week) -> 
 data Periods is http.Query { period: Period, against: Against? = none }
 data FamilyComparison is Json { family: Code, comparison: format.Flat<Comparison> }
 
-fn show_comparison(analyst: Analyst, family: Code, asked: Periods) -> FamilyComparison {
-  turns.long_read(analyst.bearer, tx => read_comparison(analyst, edit tx, family, asked))
-}
-
-fn read_comparison(
+fn show_comparison(
   analyst: Analyst,
   edit tx: Tx,
   family: Code,

@@ -7,7 +7,6 @@ import server/db { Page, Tx }
 import server/http
 import server/owned
 import server/row
-import server/verbs { Verbs }
 import ./access { Bearer, GrowerView, Lots }
 import ./benchmark { Benchmark, Supply }
 import ./market { Code, Day, Euros, MeanPrice, Percent, Sale, Sold }
@@ -17,13 +16,10 @@ import ./turns
 const page_size = 200
 
 pub fn add_routes(edit router: http.Router<Bearer>) {
-  router.with(http.Options { cpu: 5s }, group => group.read("GET /growers/:grower/lots", list_lots))
+  turns.add_page_read(edit router, "GET /growers/:grower/lots", cpu: 5s, list_lots)
 
   // A summary may cover a whole history, as an index does.
-  router.with(
-    http.Options { time_limit: turns.long_time_limit, cpu: 60s },
-    group => group.read("GET /growers/:grower/summary", show_summary),
-  )
+  turns.add_long_read(edit router, "GET /growers/:grower/summary", cpu: 60s, show_summary)
 }
 
 data Filter is http.Query { from: Day? = none, to: Day? = none, variety: Code? = none }
@@ -49,11 +45,7 @@ ComparedLot is Json { writes_null = true }
 
 type Paging = owned.Wanted<page_size>
 
-fn list_lots(view: GrowerView, filter: Filter, paging: Paging) -> Page<ComparedLot> {
-  turns.page_read(view.bearer, tx => read_lots(view, edit tx, filter, paging))
-}
-
-fn read_lots(view: GrowerView, edit tx: Tx, filter: Filter, paging: Paging) -> Page<ComparedLot> {
+fn list_lots(view: GrowerView, edit tx: Tx, filter: Filter, paging: Paging) -> Page<ComparedLot> {
   rows = filtered_lots(view, filter)
 
   // The cursor shows these keys, so none of them may depend on a rival's lots.
@@ -110,12 +102,8 @@ data Summary {
 
 Summary is Json { writes_null = true }
 
-fn show_summary(view: GrowerView, filter: Filter) -> Summary {
-  turns.long_read(view.bearer, tx => read_summary(view, edit tx, filter))
-}
-
 // The statements see one moment, so they agree even while a batch is being loaded.
-fn read_summary(view: GrowerView, edit tx: Tx, filter: Filter) -> Summary {
+fn show_summary(view: GrowerView, edit tx: Tx, filter: Filter) -> Summary {
   rows = filtered_lots(view, filter)
   Totals { lots, stems, turnover } = row.required(tx.one<Totals>("""
     select count(*) as lots, coalesce(sum(stems), 0) as stems,

@@ -5,7 +5,6 @@ import sql { Row }
 import time { Date }
 import server/db { Tx }
 import server/http
-import server/verbs { Verbs }
 import ./access { Analyst, Bearer }
 import ./market { Code, Stems, Turnover }
 import ./rollup { AuctionTotal, ProductTotal }
@@ -13,10 +12,7 @@ import ./week { Week }
 import ./turns
 
 pub fn add_routes(edit router: http.Router<Bearer>) {
-  router.with(
-    http.Options { time_limit: turns.long_time_limit, cpu: 5s },
-    group => group.read("GET /weeks/:week/totals", show_totals),
-  )
+  turns.add_long_read(edit router, "GET /weeks/:week/totals", cpu: 5s, show_totals)
 }
 
 data GrowerTotal is Json, Row { grower: Code, stems: Stems, turnover: Turnover }
@@ -29,12 +25,8 @@ data WeekTotals is Json {
   days: List<DayTotal>,
 }
 
-fn show_totals(analyst: Analyst, week: Week) -> WeekTotals {
-  turns.long_read(analyst.bearer, tx => read_totals(analyst, edit tx, week))
-}
-
 // The three statements see one moment, so they agree even while a batch is being loaded.
-fn read_totals(analyst: Analyst, edit tx: Tx, week: Week) -> WeekTotals {
+fn show_totals(analyst: Analyst, edit tx: Tx, week: Week) -> WeekTotals {
   lots = access.all_lots(analyst).where("day between {week.monday} and {week.sunday()}")
   products = tx.all<ProductTotal>("""
     select family, variety, length_cm, quality, sum(stems) as stems, sum(stems * price) as turnover
