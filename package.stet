@@ -19,4 +19,4 @@ limits src/main.stet
   // A query takes a connection without waiting for a turn, so it's only for a page of a small table.
   only src/accounts, src/batches, src/catalog may use verbs.Verbs.query
   only src/accounts, src/batches, src/catalog, src/turns, deps/server may use db.snapshot
-  only src/index, src/lots, src/totals may use src/access.all_lots, src/access.grower_lots
+  only src/family_lots, src/lots, src/totals may use src/access.all_lots, src/access.grower_lots

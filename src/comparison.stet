@@ -2,6 +2,8 @@
 // sales come into it, so it can't drift as the chain does.
 import format
 import json { Json }
+import server/db { Tx }
+import ./family_lots { FamilyLots }
 import ./link { Link, SalesByProduct, only_mix_changed }
 import ./market { Percent, Sold }
 import ./movers { Breakdown, Figures }
@@ -25,6 +27,10 @@ pub fn PeriodSales.of(period: Period, take products: SalesByProduct) -> PeriodSa
 
   total = try market.total(products.values())
   PeriodSales { period, products, total }
+}
+
+pub fn PeriodSales.read(edit tx: Tx, lots: FamilyLots, period: Period) -> PeriodSales? {
+  PeriodSales.of(period, lots.sales_in(edit tx, period))
 }
 
 // Whether `percent` is the share of the turnover of `sales` that's from products in `other` too.

@@ -1,19 +1,16 @@
-// The routes for a family's index and comparisons. They're worked out from the lots at each
-// request, so a late batch or a withdrawn one shows at once, and there's no second copy to fall out
-// of step.
+// The routes for a family's index and comparisons.
 import error
 import format
 import json { Json }
-import sql { Row }
-import time { Date }
 import server/db { Tx }
 import server/http
-import ./access { Analyst, Bearer, Lots }
-import ./candidates { Candidates, have_common_product }
+import ./access { Analyst, Bearer }
 import ./chain { Chain, Point }
 import ./comparison { Comparison, Direct, PeriodSales }
+import ./family_lots { FamilyLots }
 import ./link { SalesByProduct }
-import ./market { Code, Day, Product, Sold }
+import ./look_back
+import ./market { Code }
 import ./movers { Breakdown }
 import ./period { Against, Period }
 import ./week { Week }
@@ -35,32 +32,29 @@ data Listed { point: format.Flat<Point>, direct: Direct?? }
 Listed is Json { writes_null = true }
 
 fn show_index(analyst: Analyst, edit tx: Tx, family: Code, span: Span) -> Series {
-  var lots = family_lots(analyst, edit tx, family)
+  var lots = FamilyLots.of(analyst, edit tx, family)
 
   // This has all of the lots, since a week may be compared with a period after `to`.
   var yardstick = Yardstick { lots, against: span.against }
   if span.to is some(to) {
     error.check((span.base else to).monday <= to.monday, "`to` is before `base`")
-    lots = lots.where("day <= {to.sunday()}")
+    lots = lots.up_to(to)
   }
 
-  base = first_week(edit tx, lots, span.base?.monday else market.first_day)
+  base = lots.first_week_from(edit tx, span.base?.monday else market.first_day)
     else return Series { family, weeks: [] }
-  base_sales = week_sales(edit tx, lots, base)
+  base_sales = lots.sales_in(edit tx, Period.of(base))
 
   // The base is compared with none, but a later week may pass over it to those before.
-  var candidates = candidates_for(edit tx, lots, base, base_sales), unlinked = Chain.new()
+  var candidates = look_back.candidates_for(edit tx, lots, base, base_sales), unlinked = Chain.new()
   candidates.add(base, base_sales)
   var series = Chain.new(candidates)
   var weeks: List<Listed> = [list_week(edit tx, edit unlinked, edit yardstick, base, base_sales)]
 
   // Only the candidates' and the yardstick's products stay in memory, however long the history is.
-  var next = first_week(edit tx, lots, base.next_monday())
-  while next is some(week) {
-    sales = week_sales(edit tx, lots, week)
-    weeks.push(list_week(edit tx, edit series, edit yardstick, week, sales))
-    next = first_week(edit tx, lots, week.next_monday())
-  }
+  lots.each_week(edit tx, after: base, (same_tx, week, sales) => {
+    weeks.push(list_week(edit same_tx, edit series, edit yardstick, week, sales))
+  })
 
   Series { family, weeks }
 }
@@ -79,7 +73,7 @@ fn list_week(
 // What the listed weeks are compared with directly. It keeps the last period's sales, so that a
 // fixed period is read only once.
 type Yardstick {
-  lots: sql.Rows<Lots>,
+  lots: FamilyLots,
   against: Against?,
   period: Period? = none,
   sales: PeriodSales? = none,
@@ -89,7 +83,7 @@ fn Yardstick.direct(edit self, edit tx: Tx, week: Week, sales: SalesByProduct) -
   period = (try @against).period_for(Period.of(week))
   if @period != period {
     @period = period
-    @sales = period_sales(edit tx, @lots, period)
+    @sales = PeriodSales.read(edit tx, @lots, period)
   }
 
   after = PeriodSales.of(Period.of(week), sales) else panic("a listed week has sales")
@@ -106,11 +100,11 @@ data Explanation {
 Explanation is Json { writes_null = true }
 
 fn explain_week(analyst: Analyst, edit tx: Tx, family: Code, week: Week) -> Explanation {
-  lots = family_lots(analyst, edit tx, family)
-  after = week_sales(edit tx, lots, week)
+  lots = FamilyLots.of(analyst, edit tx, family)
+  after = lots.sales_in(edit tx, Period.of(week))
   if after.is_empty() { fail error.not_found("the family sold nothing in that week") }
 
-  candidates = candidates_for(edit tx, lots, week, after)
+  candidates = look_back.candidates_for(edit tx, lots, week, after)
   before = candidates.choose(after)
   Explanation {
     family,
@@ -129,76 +123,12 @@ fn show_comparison(
   family: Code,
   asked: Periods,
 ) -> FamilyComparison {
-  lots = family_lots(analyst, edit tx, family)
+  lots = FamilyLots.of(analyst, edit tx, family)
   against = (asked.against else :year_before).period_for(asked.period)
-  after = period_sales(edit tx, lots, asked.period)
+  after = PeriodSales.read(edit tx, lots, asked.period)
     else fail error.not_found("the family sold nothing in `period`")
-  before = period_sales(edit tx, lots, against)
+  before = PeriodSales.read(edit tx, lots, against)
     else fail error.not_found("the family sold nothing in `against`")
 
   FamilyComparison { family, comparison: format.Flat(comparison.compare(before, after)) }
-}
-
-// Whether a week matched can depend on any number of earlier ones. But nothing that comes before
-// two neighbors with a product in common affects the later of them, or any week after it. So this
-// goes back to the nearest such pair, which `week` is usually in, and works forward from there.
-fn candidates_for(
-  edit tx: Tx,
-  lots: sql.Rows<Lots>,
-  week: Week,
-  sales: SalesByProduct,
-) -> Candidates {
-  var start = week, start_sales = copy sales
-  while last_week_before(edit tx, lots, start) is some(earlier) {
-    start = earlier
-    later_sales = replace(edit start_sales, week_sales(edit tx, lots, earlier))
-    if have_common_product(start_sales, later_sales) { break }
-  }
-
-  var candidates = Candidates.new()
-  if start == week { return candidates }
-
-  candidates.add(start, start_sales)
-  var next = first_week(edit tx, lots, start.next_monday())
-  while next is some(between) and between != week {
-    candidates.add(between, week_sales(edit tx, lots, between))
-    next = first_week(edit tx, lots, between.next_monday())
-  }
-
-  candidates
-}
-
-fn family_lots(analyst: Analyst, edit tx: Tx, family: Code) -> sql.Rows<Lots> {
-  families = access.families(analyst.bearer)
-  _ = error.found(tx.one<Code>("select code from {families} where code = {family}"))
-  access.all_lots(analyst).where("family = {family}")
-}
-
-fn first_week(edit tx: Tx, lots: sql.Rows<Lots>, from: Date) -> Week? {
-  Week.of(try tx.one<Day>("select day from {lots} where day >= {from} order by day limit 1"))
-}
-
-fn last_week_before(edit tx: Tx, lots: sql.Rows<Lots>, week: Week) -> Week? {
-  Week.of(
-    try tx.one<Day>("select day from {lots} where day < {week.monday} order by day desc limit 1")
-  )
-}
-
-fn week_sales(edit tx: Tx, lots: sql.Rows<Lots>, week: Week) -> SalesByProduct {
-  product_sales(edit tx, lots, Period.of(week))
-}
-
-fn period_sales(edit tx: Tx, lots: sql.Rows<Lots>, period: Period) -> PeriodSales? {
-  PeriodSales.of(period, product_sales(edit tx, lots, period))
-}
-
-data ProductSales is Row { product: Product, sold: Sold }
-
-fn product_sales(edit tx: Tx, lots: sql.Rows<Lots>, period: Period) -> SalesByProduct {
-  rows = tx.all<ProductSales>("""
-    select variety, length_cm, quality, sum(stems) as stems, sum(stems * price) as turnover
-    from {lots} where day between {period.first.monday} and {period.last.sunday()}
-    group by 1, 2, 3 order by 1, 2, 3
-    """)
-  Map.of(rows, row => (row.product, row.sold))
 }
