@@ -22,14 +22,55 @@ pub data Point {
 
 pub Point is Json { writes_null = true }
 
-pub type Chain { candidates: Candidates, log_level: Int = 0 }
-
-// The index stands at 100, and the next week is compared with one of these.
-pub fn Chain.new(take candidates: Candidates = Candidates.new()) -> Chain { Chain { candidates } }
+pub type Chain { candidates: Candidates, log_level: Int }
 
 // None if it's over 900 trillion, which only absurd prices could lead to.
 fn level(log_level: Int) -> Level? {
   Level.from_float(100.0 * (F64(log_level) / F64(link.one)).exp(), :half_up)
+}
+
+spec fn has_own_figures(point: Point, sales: SalesByProduct) -> Bool {
+  turnover = sales.values().sum(sold => sold.turnover.units)
+  point.stems == sales.values().sum(sold => sold.stems)
+    and rounding.is_half_up(point.average_price.units, 10 * turnover, point.stems)
+}
+
+// A week that's compared with none.
+fn Point.alone(week: Week, sales: SalesByProduct, log_level: Int) -> Point {
+  require not sales.is_empty()
+
+  claim result.week == week and result.index == level(log_level) and has_own_figures(result, sales)
+  claim result.compared_with is none and result.change_percent is none
+  claim result.matched_stems == 0 and result.matched_products == 0
+
+  sold = market.total(sales.values()) else panic("the week has sales")
+  Point {
+    week,
+    index: level(log_level),
+    compared_with: none,
+    change_percent: none,
+    average_price: sold.mean_price(),
+    stems: sold.stems,
+    matched_stems: 0,
+    matched_products: 0,
+  }
+}
+
+// Starts the index at 100 in `base`. That's compared with none, but a later week may pass over it
+// to the `earlier` ones.
+pub fn Chain.start(
+  take earlier: Candidates,
+  base: Week,
+  take sales: SalesByProduct,
+) -> (Chain, Point) {
+  require not sales.is_empty()
+
+  claim result.0.log_level == 0 and result.1 == Point.alone(base, old sales, 0)
+
+  point = Point.alone(base, sales, 0)
+  var candidates = earlier
+  candidates.add(base, sales)
+  (Chain { candidates, log_level: 0 }, point)
 }
 
 // Takes the next week in which the family sold anything.
@@ -59,11 +100,7 @@ pub fn Chain.add(edit self, week: Week, take sales: SalesByProduct) -> Point {
       and result.matched_stems == step.terms.sum(term => term.matched.after.stems)
   }
 
-  claim {
-    turnover = (old sales).values().sum(sold => sold.turnover.units)
-    result.stems == (old sales).values().sum(sold => sold.stems)
-      and rounding.is_half_up(result.average_price.units, 10 * turnover, result.stems)
-  }
+  claim has_own_figures(result, old sales)
 
   // A change of mix alone never moves the index, and is never reported as a change.
   claim if only_mix_changed(compared.sales, old sales) {
@@ -76,20 +113,17 @@ pub fn Chain.add(edit self, week: Week, take sales: SalesByProduct) -> Point {
 
   earlier = @candidates.choose(sales)
   (compared_with, step) = (earlier.week, Link.between(earlier.sales, sales))
-  sold = market.total(sales.values()) else panic("the week has sales")
   @log_level += step.log_change
-  @candidates.add(week, sales)
-
-  Point {
-    week,
-    index: level(@log_level),
+  point = Point {
+    ..Point.alone(week, sales, @log_level),
     compared_with,
     change_percent: step.change_percent(),
-    average_price: sold.mean_price(),
-    stems: sold.stems,
     matched_stems: step.terms.sum(term => Int(term.matched.after.stems)),
     matched_products: step.terms.size,
   }
+
+  @candidates.add(week, sales)
+  point
 }
 
 // If a week matches nothing and the next has none of its products, that next week gets the same

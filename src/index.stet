@@ -44,30 +44,18 @@ fn show_index(analyst: Analyst, edit tx: Tx, family: Code, span: Span) -> Series
   base = lots.first_week_from(edit tx, span.base?.monday else market.first_day)
     else return Series { family, weeks: [] }
   base_sales = lots.sales_in(edit tx, Period.of(base))
-
-  // The base is compared with none, but a later week may pass over it to those before.
-  var candidates = look_back.candidates_for(edit tx, lots, base, base_sales), unlinked = Chain.new()
-  candidates.add(base, base_sales)
-  var series = Chain.new(candidates)
-  var weeks: List<Listed> = [list_week(edit tx, edit unlinked, edit yardstick, base, base_sales)]
+  earlier = look_back.candidates_for(edit tx, lots, base, base_sales)
+  base_direct = yardstick.direct(edit tx, base, base_sales)
+  var (chain, base_point) = Chain.start(earlier, base, base_sales)
+  var weeks: List<Listed> = [Listed { point: format.Flat(base_point), direct: base_direct }]
 
   // Only the candidates' and the yardstick's products stay in memory, however long the history is.
   lots.each_week(edit tx, after: base, (same_tx, week, sales) => {
-    weeks.push(list_week(edit same_tx, edit series, edit yardstick, week, sales))
+    direct = yardstick.direct(edit same_tx, week, sales)
+    weeks.push(Listed { point: format.Flat(chain.add(week, sales)), direct })
   })
 
   Series { family, weeks }
-}
-
-fn list_week(
-  edit tx: Tx,
-  edit chain: Chain,
-  edit yardstick: Yardstick,
-  week: Week,
-  take sales: SalesByProduct,
-) -> Listed {
-  direct = yardstick.direct(edit tx, week, sales)
-  Listed { point: format.Flat(chain.add(week, sales)), direct }
 }
 
 // What the listed weeks are compared with directly. It keeps the last period's sales, so that a
