@@ -1,14 +1,49 @@
 // Compares two periods of one family directly, by linking them as two weeks are. No other period's
 // sales come into it, so it can't drift as the chain does.
+import error
 import format
 import json { Json }
 import server/db { Tx }
+import server/http
+import ./access { Analyst, Bearer }
 import ./family_lots { FamilyLots }
 import ./link { Link, SalesByProduct, only_mix_changed }
-import ./market { Percent, Sold }
+import ./market { Code, Percent, Sold }
 import ./movers { Breakdown, Figures }
-import ./period { Period }
+import ./period { Against, Period }
 import ./rounding
+import ./turns
+
+// ## The route
+
+pub fn add_routes(edit router: http.Router<Bearer>) {
+  turns.add_long_read(edit router, "GET /families/:family/comparison", cpu: 60s, show_comparison)
+}
+
+data Periods is http.Query { period: Period, against: Against? = none }
+data FamilyComparison is Json { family: Code, comparison: format.Flat<Comparison> }
+
+fn show_comparison(
+  analyst: Analyst,
+  edit tx: Tx,
+  family: Code,
+  asked: Periods,
+) -> FamilyComparison {
+  lots = FamilyLots.of(analyst, edit tx, family)
+  against = (asked.against else :year_before).period_for(asked.period)
+  after = PeriodSales.read(edit tx, lots, asked.period)
+    else fail error.not_found("the family sold nothing in `period`")
+  before = PeriodSales.read(edit tx, lots, against)
+    else fail error.not_found("the family sold nothing in `against`")
+
+  FamilyComparison { family, comparison: format.Flat(compare(before, after)) }
+}
+
+pub fn PeriodSales.read(edit tx: Tx, lots: FamilyLots, period: Period) -> PeriodSales? {
+  PeriodSales.of(period, lots.sales_in(edit tx, period))
+}
+
+// ## The arithmetic
 
 // What a family sold in a period, which is never nothing.
 pub type PeriodSales {
@@ -27,10 +62,6 @@ pub fn PeriodSales.of(period: Period, take products: SalesByProduct) -> PeriodSa
 
   total = try market.total(products.values())
   PeriodSales { period, products, total }
-}
-
-pub fn PeriodSales.read(edit tx: Tx, lots: FamilyLots, period: Period) -> PeriodSales? {
-  PeriodSales.of(period, lots.sales_in(edit tx, period))
 }
 
 // Whether `percent` is the share of the turnover of `sales` that's from products in `other` too.

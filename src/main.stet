@@ -12,9 +12,11 @@ import ./access { Bearer }
 import ./accounts
 import ./batches
 import ./catalog
+import ./comparison
 import ./database
 import ./index
 import ./lots
+import ./movers
 import ./totals
 import ./turns
 
@@ -24,6 +26,8 @@ fn add_routes(edit router: http.Router<Bearer>) {
   batches.add_routes(edit router)
   totals.add_routes(edit router)
   index.add_routes(edit router)
+  movers.add_routes(edit router)
+  comparison.add_routes(edit router)
   lots.add_routes(edit router)
   router.health("/healthz", () => true)
 }

@@ -1,9 +1,50 @@
 // Shares a week's change out among the products that caused it.
+import error
 import format
 import json { Json }
-import ./link { Link, Term, SalesByProduct }
-import ./market { MeanPrice, Percent, Product, Sold }
+import server/db { Tx }
+import server/http
+import ./access { Analyst, Bearer }
+import ./family_lots { FamilyLots }
+import ./link { Link, SalesByProduct, Term }
+import ./look_back
+import ./market { Code, MeanPrice, Percent, Product, Sold }
+import ./period { Period }
 import ./rounding
+import ./turns
+import ./week { Week }
+
+// ## The route
+
+pub fn add_routes(edit router: http.Router<Bearer>) {
+  turns.add_long_read(edit router, "GET /families/:family/index/:week", cpu: 60s, explain_week)
+}
+
+data Explanation {
+  family: Code,
+  week: Week,
+  compared_with: Week?,
+  breakdown: format.Flat<Breakdown>,
+}
+
+Explanation is Json { writes_null = true }
+
+fn explain_week(analyst: Analyst, edit tx: Tx, family: Code, week: Week) -> Explanation {
+  lots = FamilyLots.of(analyst, edit tx, family)
+  after = lots.sales_in(edit tx, Period.of(week))
+  if after.is_empty() { fail error.not_found("the family sold nothing in that week") }
+
+  candidates = look_back.candidates_for(edit tx, lots, week, after)
+  before = candidates.choose(after)
+  Explanation {
+    family,
+    week,
+    compared_with: before.week,
+    breakdown: format.Flat(break_down(before.sales, after)),
+  }
+}
+
+// ## The arithmetic
 
 pub data Figures is Json { sold: format.Flat<Sold>, average_price: MeanPrice }
 
