@@ -8,6 +8,7 @@ limits src/main.stet
   // One file says which rows a statement can reach. Plain SQL can reach any (stet doc POSTGRES).
   only src/access may use server/tables
   only src/lots may use src/access.lots_for_benchmarks
+  only src/lots, src/summary may use src/lots.supplies_beside
   nobody may use db.unchecked
 
   // This has the rivals' totals, which no reply may show.

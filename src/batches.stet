@@ -5,7 +5,6 @@ import error
 import json { Json }
 import sha256
 import sql { Row }
-import time
 import server/db { Page, Tx }
 import server/http
 import server/owned
@@ -14,6 +13,7 @@ import server/row_ids { Id }
 import server/verbs { Verbs }
 import ./access { Analyst, Batches, Bearer, Clerk }
 import ./catalog
+import ./database
 import ./market { Code, Sale }
 
 pub fn add_routes(edit router: http.Router<Bearer>) {
@@ -127,7 +127,7 @@ fn checked_lots(clerk: Clerk, edit tx: Tx, batch: Code, sales: [Sale]) -> List<N
   families = Map.of(varieties, variety => (variety.code, variety.family))
 
   // It may already be tomorrow where the auction is.
-  last_day = time.date(row.required(tx.one<Moment>("select now()")) + 24h)
+  last_day = database.today(edit tx).plus_days(1) else panic("dates go far beyond today")
 
   numbers = own_numbers(sales)
   var lots = List<NewLot>()

@@ -1,7 +1,9 @@
-// The tables. `stet test` checks every statement in the program against them.
-import server/db
+// The tables, which `stet test` checks every statement against, and the database's clock.
+import time { Date }
+import server/db { Tx }
 import server/db_rules
 import server/idempotency_sql
+import server/row
 
 pub type Migrations {}
 
@@ -145,3 +147,7 @@ pub Migrations is db.Schema {
     ),
   ]
 }
+
+// The day in UTC. Every copy shares the database's clock, and this time is never later than the
+// transaction's snapshot.
+pub fn today(edit tx: Tx) -> Date { time.date(row.required(tx.one<Moment>("select now()"))) }

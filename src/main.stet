@@ -17,6 +17,7 @@ import ./database
 import ./index
 import ./lots
 import ./movers
+import ./summary
 import ./totals
 import ./turns
 
@@ -29,6 +30,7 @@ fn add_routes(edit router: http.Router<Bearer>) {
   movers.add_routes(edit router)
   comparison.add_routes(edit router)
   lots.add_routes(edit router)
+  summary.add_routes(edit router)
   router.health("/healthz", () => true)
 }
 

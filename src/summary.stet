@@ -1,13 +1,83 @@
-// One premium for many lots: what they fetched, against what they would have at their rivals'
-// prices.
+// A grower's summary has one premium for many lots: what they fetched, against what they would have
+// at their rivals' prices.
 import big { Integer }
+import json { Json }
+import sql { Row }
 import time { Date }
+import server/db { Tx }
+import server/http
+import server/row
+import ./access { Bearer, GrowerView, Lots }
 import ./benchmark { Supply, has_three_rivals, rival_stems, rival_turnover }
-import ./market { Code, Percent, Sold }
+import ./database
+import ./lots { Filter, filtered_lots, page_size, supplies_beside }
+import ./market { Code, Euros, MeanPrice, Percent, Sold }
 import ./rounding { is_half_even }
+import ./turns
+
+// ## The route
+
+pub fn add_routes(edit router: http.Router<Bearer>) {
+  // A summary may cover a whole history, as an index does.
+  turns.add_long_read(edit router, "GET /growers/:grower/summary", cpu: 60s, show_summary)
+}
+
+data Totals is Row { lots: Int, stems: Int, turnover: Euros }
+
+data Summary {
+  grower: Code,
+  lots: Int,
+  stems: Int,
+  turnover: Euros,
+  average_price: MeanPrice?,
+  compared_stems: Int,
+  premium_percent: Percent?,
+}
+
+Summary is Json { writes_null = true }
+
+// The statements see one moment, so they agree even while a batch is being loaded.
+fn show_summary(view: GrowerView, edit tx: Tx, filter: Filter) -> Summary {
+  rows = filtered_lots(view, filter)
+  Totals { lots, stems, turnover } = row.required(tx.one<Totals>("""
+    select count(*) as lots, coalesce(sum(stems), 0) as stems,
+      coalesce(sum(stems * price), 0) as turnover
+    from {rows}
+    """))
+  compared = compare_with_rivals(view, edit tx, rows)
+
+  Summary {
+    grower: view.grower,
+    lots,
+    stems,
+    turnover,
+    average_price: if lots == 0 { none } else { (Sold { stems, turnover }).mean_price() },
+    compared_stems: compared.sum(part => Int(part.own.stems)),
+    premium_percent: premium(compared),
+  }
+}
+
+fn compare_with_rivals(view: GrowerView, edit tx: Tx, rows: sql.Rows<Lots>) -> List<Compared> {
+  // A filter picks all of a product's lots on a day or none of them, so one can stand for the rest.
+  ids = tx.all<Int>("""
+    select distinct on (day, variety, length_cm, quality) id from {rows}
+    order by day, variety, length_cm, quality, id
+    """)
+  today = database.today(edit tx)
+
+  // No more of the rivals' supplies are in memory at once than for a page of lots.
+  var compared = List<Compared>()
+  for chunk in ids.chunks(page_size) {
+    compared.append(compare(view.grower, supplies_beside(view, edit tx, chunk, today), today))
+  }
+
+  compared
+}
+
+// ## The arithmetic
 
 // What a grower and their rivals sold of one product on one day.
-pub data Compared { own: Sold, rivals: Sold }
+data Compared { own: Sold, rivals: Sold }
 
 // Those of the `candidates` that are the grower's and have a benchmark among the `supplies`.
 spec fn benchmarked(
@@ -29,7 +99,7 @@ spec fn is_beside_rivals(part: Compared, own: Supply, supplies: [Supply]) -> Boo
 
 // Only lots that have a benchmark are compared. The filters can pick out any other, and its premium
 // would then give the withheld price away.
-pub fn compare(grower: Code, supplies: [Supply], today: Date) -> List<Compared> {
+fn compare(grower: Code, supplies: [Supply], today: Date) -> List<Compared> {
   claim result.size == benchmarked(grower, supplies, supplies, today).size
   claim every at, own in benchmarked(grower, supplies, supplies, today) {
     is_beside_rivals(result[at], own, supplies)
@@ -83,7 +153,7 @@ spec fn sold_at_rivals_price(parts: [Compared]) -> Bool {
 }
 
 // Negative for a discount, and none if nothing was compared.
-pub fn premium(parts: [Compared]) -> Percent? {
+fn premium(parts: [Compared]) -> Percent? {
   claim (result is none) == parts.is_empty()
   claim if result is some(shown) {
     is_half_even(
