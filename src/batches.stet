@@ -41,8 +41,24 @@ data Batch is Json, Row {
   withdrawn_at: Moment?,
 }
 
+// What a batch's row records of its sales.
+data Contents { fingerprint: Text, lots: Int, stems: Int }
+
+fn Contents.of(sales: [Sale]) -> Contents {
+  Contents {
+    fingerprint: codec.hex(sha256.sha256(json.encode(sales))),
+    lots: sales.size,
+    stems: sales.sum(sale => Int(sale.stems)),
+  }
+}
+
+// A reference that's withdrawn before any load is closed by a placeholder, which is a row in
+// `batch` with contents that no load could have.
+const placeholder = Contents { fingerprint: "", lots: 0, stems: 0 }
+const is_placeholder: Sql = "lots = 0"
+
 fn list_batches(analyst: Analyst, edit tx: Tx, paging: owned.Wanted<500>) -> Page<Batch> {
-  loaded = access.batches(analyst).where("lots > 0")
+  loaded = access.batches(analyst).where("not ({is_placeholder})")
   tx.page<Batch>(loaded, "loaded_at desc, reference desc", paging.page())
 }
 
@@ -56,43 +72,44 @@ Withdrawal is http.Reply {
 }
 
 // The batch's own row stays, so that a late load can't bring the sales back. If nothing was loaded,
-// a row with no lots takes the reference instead.
+// a placeholder takes the reference instead.
 fn withdraw_batch(clerk: Clerk, edit tx: Tx, reference: Code) -> Withdrawal {
   account = clerk.bearer.account
+  Contents { fingerprint, lots, stems } = placeholder
 
   // This waits for any load of the same reference to end.
-  lots = row.required(tx.execute_one<Int>("""
+  was_loaded = row.required(tx.execute_one<Bool>("""
     insert into {access.edit_batches(clerk)}
       (reference, fingerprint, lots, stems, loaded_by, withdrawn_by, withdrawn_at)
-    values ({reference}, '', 0, 0, {account}, {account}, now())
+    values ({reference}, {fingerprint}, {lots}, {stems}, {account}, {account}, now())
     on conflict (reference) do update
     set withdrawn_by = coalesce(batch.withdrawn_by, excluded.withdrawn_by),
       withdrawn_at = coalesce(batch.withdrawn_at, excluded.withdrawn_at)
-    returning lots
+    returning not ({is_placeholder})
     """))
-  if lots == 0 { return Withdrawal { was_loaded: false } }
+  if was_loaded {
+    held = catalog.hold_varieties(edit tx)
+    tx.execute("delete from {access.edit_lots(clerk, held)} where batch = {reference}")
+  }
 
-  held = catalog.hold_varieties(edit tx)
-  tx.execute("delete from {access.edit_lots(clerk, held)} where batch = {reference}")
-  Withdrawal { was_loaded: true }
+  Withdrawal { was_loaded }
 }
 
 fn load_batch(clerk: Clerk, edit tx: Tx, reference: Code, new: NewBatch) -> Batch {
-  fingerprint = codec.hex(sha256.sha256(json.encode(new.sales)))
-  stems = new.sales.sum(sale => Int(sale.stems))
+  Contents { fingerprint, lots, stems } = Contents.of(new.sales)
 
   // This waits for any other load or withdrawal of the same reference to end.
   batch = tx.execute_one<Batch>("""
     insert into {access.edit_batches(clerk)} (reference, fingerprint, lots, stems, loaded_by)
-    values ({reference}, {fingerprint}, {new.sales.size}, {stems}, {clerk.bearer.account})
+    values ({reference}, {fingerprint}, {lots}, {stems}, {clerk.bearer.account})
     on conflict (reference) do nothing returning *
     """)
     else return first_reply(clerk, edit tx, reference, fingerprint)
 
   // This comes first, so that the families that are read can't change.
   held = catalog.hold_varieties(edit tx)
-  lots = checked_lots(clerk, edit tx, reference, new.sales)
-  _ = tx.insert_all(access.edit_lots(clerk, held), lots)
+  new_lots = checked_lots(clerk, edit tx, reference, new.sales)
+  _ = tx.insert_all(access.edit_lots(clerk, held), new_lots)
   batch
 }
 
