@@ -33,8 +33,12 @@ pub type Price = Euros where 0.001 <= it <= 1_000
 pub type LotStems = Int where 1 <= it <= 1_000_000
 pub type Length = Int where 1 <= it <= 1_000
 
-pub type Day = Date where 1900 <= it.year <= 2999, "must be in the years 1900 to 2999"
-pub const first_day: Day = Date { year: 1900, month: 1, day: 1 }
+const first_year = 1900
+const last_year = 2999
+
+pub type Year = Int where first_year <= it <= last_year
+pub type Day = Date where first_year <= it.year <= last_year, "must be in the years 1900 to 2999"
+pub const first_day: Day = Date { year: first_year, month: 1, day: 1 }
 
 // One lot, as a clerk reports it.
 pub data Sale is Json, Row {

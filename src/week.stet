@@ -1,6 +1,6 @@
 // ISO weeks, which run from Monday to Sunday and are written as 2027-W05.
 import time { Date }
-import ./market { Day }
+import ./market { Day, Year }
 
 // It needn't begin on a Day, since the year before a week of 1900 is 1899.
 pub type Week { pub readonly monday: Date }
@@ -39,13 +39,10 @@ pub Week is FromText {
   misfit = "must be a week, such as 2027-W05"
 
   fn read(text: Str) -> Week? {
-    (year, rest) = text.cut_text("-W")
+    (digits, rest) = text.cut_text("-W")
+    year = try Year.of(try digits.to_int())
     number = try u8.of(try (try rest).to_int())
-    monday = try monday_of(try year.to_int(), number)
-    week = Week.of(try Day.of(monday))
-
-    // A week belongs to its Thursday's year, so 3000-W01 begins in 2999.
-    if Day.of(week.days_later(3)) is none { return none }
+    week = Week { monday: try monday_of(year, number) }
 
     // A year that has no week 53 would otherwise run over into the next.
     if "{week}" == text { week } else { none }
