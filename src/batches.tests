@@ -15,6 +15,8 @@ fn stored_stems() -> Int {
   total?.to_int() else panic("a sum is a number")
 }
 
+// ## Loading
+
 test "lots that are alike all count, but a batch that's sent again doesn't" {
   with_server(() => {
     clerk = open_auction()
@@ -93,6 +95,39 @@ test "whatever fails, a batch is stored whole or not at all, and a retry stores 
     expect stored_stems() == 120
   })
 }
+
+test "a batch that's refused never takes its reference from a good one that races it" {
+  with_server(() => {
+    clerk = open_auction()
+    (bad, good) = simulate(
+      only: [],
+      () => tasks.all(
+        () => send(clerk, "monday", [sale(7, 0.5, grower: "nobody")]),
+        () => send(clerk, "monday", [sale(100, 0.5)]),
+      ),
+    )
+    expect bad.status() is 400 | 409
+    expect good.status() == 200 and stored_stems() == 100
+  })
+}
+
+// If this changed, a retry of a batch that an earlier build loaded would be refused.
+test "a batch's fingerprint stays the same from build to build, however its JSON is spelled" {
+  with_server(() => {
+    clerk = open_auction()
+    load(clerk, "monday", [sale(100, 0.5)])
+    expect test_db.rows("select fingerprint from batch")[0][0]
+      == "72fcfa14fb9c464a9bc2efe8f6b1a6dd39dc3886b96382c4a14913f91a33e858"
+
+    respelled = """
+      \{"sales": [\{"price": 0.50, "stems": 100, "day": "2027-02-01", "quality": "A1",
+        "length_cm": 50, "variety": "avalanche", "grower": "ann"}]}
+      """
+    expect clerk.put("/batches/monday", respelled).status() == 200 and stored_stems() == 100
+  })
+}
+
+// ## Withdrawing
 
 test "a withdrawn batch no longer counts, and a late retry doesn't bring it back" {
   with_server(() => {
@@ -174,70 +209,6 @@ test "whatever fails, a withdrawal that gets a 200 has closed its reference" {
   })
 }
 
-test "the database refuses to let a batch and its lots disagree" {
-  with_server(() => {
-    load(open_auction(), "monday", [sale(100, 0.5), sale(20, 0.5)])
-    with db.Pool = db.new_pool(), db.Db = test_db.of_scene() {
-      expect db.transaction(
-        tx => tx.execute("delete from lot where stems = 20")
-      ) fails error.Error { status: 500, .. }
-      expect db.transaction(
-        tx => tx.execute("update lot set stems = stems + 1")
-      ) fails error.Error { status: 500, .. }
-      expect db.transaction(
-        tx => tx.execute("update batch set withdrawn_at = now()")
-      ) fails error.Error { status: 500, .. }
-      db.transaction(tx => tx.execute("update lot set stems = 60"))
-    }
-  })
-}
-
-test "the database refuses to forget a batch, to rewrite it or to undo its withdrawal" {
-  attempt = each(0..6)
-  with_server(() => {
-    clerk = open_auction()
-    load(clerk, "gone", [sale(7, 0.5)])
-    _ = clerk.delete("/batches/gone")
-    load(clerk, "monday", [sale(100, 0.5)])
-    with db.Pool = db.new_pool(), db.Db = test_db.of_scene() {
-      // After each of these, every batch would still agree with its lots.
-      expect db.transaction(tx => match attempt {
-        0 => tx.execute("delete from batch where reference = 'gone'")
-        1 => tx.execute("update batch set reference = 'other' where reference = 'gone'")
-        2 => tx.execute("update batch set fingerprint = ''")
-        3 => tx.execute("update batch set lots = 2 where reference = 'gone'")
-        4 => {
-          tx.execute("update lot set stems = 1")
-          tx.execute("update batch set stems = 1")
-        }
-        else => {
-          tx.execute("update batch set withdrawn_at = null")
-          tx.execute("""
-            insert into lot (batch, number, stems, grower, family, variety, length_cm, quality, day, price)
-            select 'gone', 1, 7, grower, family, variety, length_cm, quality, day, price from lot
-            """)
-        }
-      }) fails error.Error { status: 500, .. }
-    }
-  })
-}
-
-// If this changed, a retry of a batch that an earlier build loaded would be refused.
-test "a batch's fingerprint stays the same from build to build, however its JSON is spelled" {
-  with_server(() => {
-    clerk = open_auction()
-    load(clerk, "monday", [sale(100, 0.5)])
-    expect test_db.rows("select fingerprint from batch")[0][0]
-      == "72fcfa14fb9c464a9bc2efe8f6b1a6dd39dc3886b96382c4a14913f91a33e858"
-
-    respelled = """
-      \{"sales": [\{"price": 0.50, "stems": 100, "day": "2027-02-01", "quality": "A1",
-        "length_cm": 50, "variety": "avalanche", "grower": "ann"}]}
-      """
-    expect clerk.put("/batches/monday", respelled).status() == 200 and stored_stems() == 100
-  })
-}
-
 test "whatever fails, a withdrawal takes all of a batch or none, and a retry finishes it" {
   with_server(() => {
     clerk = open_auction()
@@ -268,20 +239,7 @@ test "a withdrawal that races a load and its retry leaves the batch gone for goo
   })
 }
 
-test "a batch that's refused never takes its reference from a good one that races it" {
-  with_server(() => {
-    clerk = open_auction()
-    (bad, good) = simulate(
-      only: [],
-      () => tasks.all(
-        () => send(clerk, "monday", [sale(7, 0.5, grower: "nobody")]),
-        () => send(clerk, "monday", [sale(100, 0.5)]),
-      ),
-    )
-    expect bad.status() is 400 | 409
-    expect good.status() == 200 and stored_stems() == 100
-  })
-}
+// ## During a variety's move
 
 test "a batch that's corrected while its load waits for a move counts once" {
   with_server(() => {
@@ -375,5 +333,55 @@ test "a load or a withdrawal that has waited 30 s for a move gets a 503, and can
     expect clerk.delete("/batches/monday").status() == 204
     load(clerk, "tuesday", [sale(20, 0.5)])
     expect stored_stems() == 21
+  })
+}
+
+// ## The database's own rules
+
+test "the database refuses to let a batch and its lots disagree" {
+  with_server(() => {
+    load(open_auction(), "monday", [sale(100, 0.5), sale(20, 0.5)])
+    with db.Pool = db.new_pool(), db.Db = test_db.of_scene() {
+      expect db.transaction(
+        tx => tx.execute("delete from lot where stems = 20")
+      ) fails error.Error { status: 500, .. }
+      expect db.transaction(
+        tx => tx.execute("update lot set stems = stems + 1")
+      ) fails error.Error { status: 500, .. }
+      expect db.transaction(
+        tx => tx.execute("update batch set withdrawn_at = now()")
+      ) fails error.Error { status: 500, .. }
+      db.transaction(tx => tx.execute("update lot set stems = 60"))
+    }
+  })
+}
+
+test "the database refuses to forget a batch, to rewrite it or to undo its withdrawal" {
+  attempt = each(0..6)
+  with_server(() => {
+    clerk = open_auction()
+    load(clerk, "gone", [sale(7, 0.5)])
+    _ = clerk.delete("/batches/gone")
+    load(clerk, "monday", [sale(100, 0.5)])
+    with db.Pool = db.new_pool(), db.Db = test_db.of_scene() {
+      // After each of these, every batch would still agree with its lots.
+      expect db.transaction(tx => match attempt {
+        0 => tx.execute("delete from batch where reference = 'gone'")
+        1 => tx.execute("update batch set reference = 'other' where reference = 'gone'")
+        2 => tx.execute("update batch set fingerprint = ''")
+        3 => tx.execute("update batch set lots = 2 where reference = 'gone'")
+        4 => {
+          tx.execute("update lot set stems = 1")
+          tx.execute("update batch set stems = 1")
+        }
+        else => {
+          tx.execute("update batch set withdrawn_at = null")
+          tx.execute("""
+            insert into lot (batch, number, stems, grower, family, variety, length_cm, quality, day, price)
+            select 'gone', 1, 7, grower, family, variety, length_cm, quality, day, price from lot
+            """)
+        }
+      }) fails error.Error { status: 500, .. }
+    }
   })
 }
