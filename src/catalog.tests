@@ -39,3 +39,22 @@ test "growers are listed by code, a page at a time" {
     expect clerk.get("/growers?after={first.text_at("next")}").text_at("items.0.code") == "bo"
   })
 }
+
+test "a page has 1 to 500 growers" {
+  with_server(() => scene.check_page_limit(scene.admin(), "/growers", 500))
+}
+
+test "a name has 1 to 100 characters, however many bytes they take" {
+  with_server(() => {
+    clerk = scene.open_auction()
+    for path in ["/families/rose", "/varieties/naomi", "/growers/ann"] {
+      for size in [0, 100, 101] {
+        named = json.object().text("name", "é".repeat(size))
+        body = if path == "/varieties/naomi" { named.text("family", "rose") } else { named }
+        reply = clerk.put(path, body.finish())
+        expect reply.status() == if size == 100 { 204 } else { 400 }
+        expect size == 100 or reply.text_at("field") == "name"
+      }
+    }
+  })
+}

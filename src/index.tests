@@ -38,6 +38,25 @@ test "longer roses raise the average price, and only dearer roses raise the inde
   })
 }
 
+test "a shift among growers moves the index, and the same sales in another order are refused" {
+  with_server(() => {
+    clerk = open_auction()
+    sales = [
+      naomi("2026-W23", 50, 900, 0.4),
+      naomi("2026-W23", 50, 100, 0.6, "bo"),
+      naomi("2026-W24", 50, 100, 0.4),
+      naomi("2026-W24", 50, 900, 0.6, "bo"),
+    ]
+    load(clerk, "june", sales)
+    roses = clerk.get("/families/rose/index")
+    expect column(roses, "index") == "100.0000 138.0952"
+
+    refusal = scene.send(clerk, "june", sales.reversed())
+    expect refusal.status() == 409 and refusal.text_at("code") == "reference_taken"
+    expect clerk.get("/families/rose/index").body == roses.body
+  })
+}
+
 test "a closed week loses no change, and a week with no match carries the level" {
   with_server(() => {
     clerk = open_auction()

@@ -3,7 +3,9 @@ import server/scenarios { Reply, TestClient, anonymous }
 import server/test_db
 import ./database
 import ./main
-import ./scene { load, open_auction, sale, sign_up, sign_up_grower, three_rivals, with_server }
+import ./scene {
+  load, naomi, open_auction, sale, sign_up, sign_up_grower, three_rivals, with_server,
+}
 
 with scenarios
 with Keys, keys.KeyChecks = scene.fake_keys()
@@ -56,6 +58,23 @@ test "a grower sees a premium or a discount once three rivals have sold" {
 
     _ = clerk.delete("/batches/late")
     expect ann.get("/growers/ann/lots").json_at("items.0.benchmark") == "null"
+  })
+}
+
+test "three rivals are enough, even if one sold nearly all of the stems" {
+  with_server(() => {
+    (clerk, ann) = (open_auction(), sign_up_grower("ann"))
+    load(clerk, "june", [
+      naomi("2026-W23", 50, 100, 0.5),
+      naomi("2026-W23", 50, 100_000, 0.4, "bo"),
+      naomi("2026-W23", 50, 10, 0.5, "cas"),
+      naomi("2026-W23", 50, 10, 0.6, "dirk"),
+    ])
+    lots = ann.get("/growers/ann/lots")
+    expect lots.json_at("items.0.benchmark") == `{"price":0.4000,"premium_percent":24.9906}`
+
+    second_account = sign_up_grower("ann")
+    expect second_account.get("/growers/ann/lots").body == lots.body
   })
 }
 
@@ -144,6 +163,10 @@ test "lots are filtered, and paged from the newest" {
       expect found.int_at("items.size") == 1 and found.int_at("items.0.stems") == 2
     }
   })
+}
+
+test "a page has 1 to 200 lots" {
+  with_server(() => scene.check_page_limit(open_auction(), "/growers/ann/lots", 200))
 }
 
 test "a lot keeps its id, which counts only its grower's lots, and the last loaded comes first" {

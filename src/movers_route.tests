@@ -1,6 +1,6 @@
 import keys
 import server/scenarios
-import ./scene { load, open_auction, sale, sign_up, sign_up_grower, with_server }
+import ./scene { fields, load, open_auction, sale, sign_up, sign_up_grower, with_server }
 
 with scenarios
 with Keys, keys.KeyChecks = scene.fake_keys()
@@ -36,5 +36,34 @@ test "an analyst sees which products moved the index, and which were left out" {
     expect first.json_at("change_percent") == "null" and first.int_at("entered.size") == 3
     expect analyst.get("/families/rose/index/2027-W06").status() == 404
     expect sign_up_grower("ann").get("/families/rose/index/2027-W07").status() == 403
+  })
+}
+
+test "movers of the same size come in order of variety, length and quality" {
+  with_server(() => {
+    clerk = open_auction()
+    for on in ["2026-06-01", "2026-06-08"] {
+      load(clerk, on, [
+        sale(100, 0.5, on, "ann", "naomi", 100, :a1),
+        sale(100, 0.5, on, "ann", "naomi", 50, :a2),
+        sale(100, 0.5, on, "ann", "naomi", 50, :a1),
+        sale(100, 0.5, on, "ann", "avalanche", 60, :b1),
+      ])
+    }
+
+    for path in ["index/2026-W24", "comparison?period=2026-W24&against=2026-W23"] {
+      why = clerk.get("/families/rose/{path}")
+      expect why.int_at("movers.size") == 4
+      for at, product in [
+        `"avalanche" 60 "B1"`,
+        `"naomi" 50 "A1"`,
+        `"naomi" 50 "A2"`,
+        `"naomi" 100 "A1"`,
+      ] {
+        mover = "movers.{at}"
+        expect fields(why, "{mover}.variety {mover}.length_cm {mover}.quality") == product
+        expect fields(why, "{mover}.weight_percent {mover}.contribution") == "25.0000 0.0000"
+      }
+    }
   })
 }

@@ -17,8 +17,8 @@ import ./week { Week }
 const admin_token: Str = "the admin's token for tests"
 
 // The test database accepts any client, so its password is empty.
-pub fn fake_keys() -> FakeKeys {
-  FakeKeys.with_keys([("DATABASE_URL", "".bytes), ("ADMIN_TOKEN", admin_token.bytes)])
+pub fn fake_keys(token: Str = admin_token) -> FakeKeys {
+  FakeKeys.with_keys([("DATABASE_URL", "".bytes), ("ADMIN_TOKEN", token.bytes)])
 }
 
 pub fn with_server(scene: fn()) { with_settings([], scene) }
@@ -130,6 +130,14 @@ pub fn all_pages(client: TestClient, path: Str) -> List<Reply> {
   }
 
   pages
+}
+
+pub fn check_page_limit(client: TestClient, path: Str, largest: Int) {
+  expect client.get("{path}?limit={largest}").status() == 200
+  for limit in [0, largest + 1] {
+    refusal = client.get("{path}?limit={limit}")
+    expect refusal.status() == 400 and refusal.text_at("field") == "limit"
+  }
 }
 
 // A statement takes none of a scene's time. So to make the server's work slow, this holds the locks

@@ -31,6 +31,21 @@ test "a summary of one lot has its premium, which a late batch or a withdrawal r
   })
 }
 
+// The premium of her second lot is exactly 0.78125.
+test "a tie goes to the even digit, in a summary as in the list" {
+  with_server(() => {
+    (clerk, ann) = (open_auction(), sign_up_grower("ann"))
+    load(clerk, "first", anns_morning(june_1))
+    load(
+      clerk,
+      "second",
+      [sale(100, 0.129, "2026-06-08", "ann", "naomi")] + three_rivals(0.128, "2026-06-08", "naomi"),
+    )
+    expect premiums(ann, "") == "0.7812 13.9138"
+    expect summary_of(ann, "from=2026-06-08") == "1 100 12.900 0.1290 100 0.7812"
+  })
+}
+
 fn load_two_weeks(clerk: TestClient) {
   load(
     clerk,
