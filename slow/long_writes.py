@@ -7,19 +7,14 @@ import time
 import uuid
 from concurrent.futures import ThreadPoolExecutor
 
-from auction import server, timed
+from auction import sale, server, stock, timed
 
 MAX_SALES = 10_000
 loaded = []
 
 
-def sales(variety, count):
-    return count * [dict(grower="ann", variety=variety, length_cm=50, quality="A1",
-                         day="2024-01-01", stems=1, price=0.5)]
-
-
 def load(clerk, variety, count):
-    batch = clerk.put(f"/batches/{uuid.uuid4()}", sales=sales(variety, count))
+    batch = clerk.put(f"/batches/{uuid.uuid4()}", sales=count * [sale(variety=variety)])
     loaded.append(count)
     return batch["reference"]
 
@@ -47,23 +42,19 @@ def loading(clerk, varieties, count, pause=0.1):
 def move_naomi(admin, family):
     with timed(f"moving to {family}"):
         admin.put("/varieties/naomi", name="Naomi", family=family)
-    families = admin.get("/weeks/2024-W01/totals")["families"]
+    families = admin.get("/weeks/2026-W23/totals")["families"]
     assert {each["family"] for each in families} == {family, "other"}
 
 
 def load_until_refused(clerk, deadline):
-    batch = {"sales": sales("other", 5_000)}
+    batch = {"sales": 5_000 * [sale(variety="other")]}
     while "error" not in clerk.call("PUT", f"/batches/{uuid.uuid4()}", batch, expect=[200, 401]):
         loaded.append(5_000)
         assert time.monotonic() < deadline, "the token still works"
 
 
 with server() as admin:
-    for family in ["rose", "tulip", "other"]:
-        admin.put(f"/families/{family}", name="A family")
-    admin.put("/varieties/naomi", name="Naomi", family="rose")
-    admin.put("/varieties/other", name="Another", family="other")
-    admin.put("/growers/ann", name="Ann")
+    stock(admin, {"rose": ["naomi"], "tulip": [], "other": ["other"]}, ["ann"])
     clerk = admin.sign_up(name="Cees", role="clerk")
     for _ in range(15):
         load(clerk, "naomi", MAX_SALES)
@@ -91,4 +82,4 @@ with server() as admin:
         for loader in loaders:
             loader.result()
 
-    assert admin.get("/weeks/2024-W01/totals")["stems"] == sum(loaded)
+    assert admin.get("/weeks/2026-W23/totals")["stems"] == sum(loaded)

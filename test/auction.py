@@ -64,6 +64,22 @@ def server(copy=0):
         process.wait()
 
 
+def stock(admin, families, growers=()):
+    """Fills the catalog. `families` maps each family's code to those of its varieties."""
+    for family, varieties in families.items():
+        admin.put(f"/families/{family}", name="A family")
+        for variety in varieties:
+            admin.put(f"/varieties/{variety}", name="A variety", family=family)
+    for grower in growers:
+        admin.put(f"/growers/{grower}", name="A nursery")
+
+
+def sale(grower="ann", variety="naomi", length_cm=50, quality="A1", day="2026-06-01", stems=1, price=0.5):
+    """`day` is a date or its text."""
+    return dict(grower=grower, variety=variety, length_cm=length_cm, quality=quality, day=str(day),
+                stems=stems, price=price)
+
+
 @contextlib.contextmanager
 def timed(what, within=None):
     start = time.monotonic()

@@ -8,7 +8,7 @@ import os
 import random
 from concurrent.futures import ThreadPoolExecutor
 
-from auction import Client, server, timed
+from auction import Client, sale, server, stock, timed
 
 WEEKS = int(os.environ.get("WEEKS", 3))
 DAYS_A_WEEK, LOTS_A_DAY = 5, 10_000
@@ -25,9 +25,9 @@ def sales_of(day):
     for _ in range(LOTS_A_DAY):
         variety = int(VARIETIES * rng.random() ** 3)
         length = 10 * round(rng.triangular(4, 9, 4 + 5 * season))
-        sales.append(dict(
+        sales.append(sale(
             grower=f"g{rng.randrange(GROWERS)}", variety=f"v{variety}", length_cm=length,
-            quality=rng.choice(["A1", "A1", "A2"]), day=day.isoformat(),
+            quality=rng.choice(["A1", "A1", "A2"]), day=day,
             stems=rng.randrange(20, 4000), price=(7 * length + variety) / 1000,
         ))
     return sales
@@ -40,12 +40,7 @@ def check_levels(totals):
 
 
 with server() as admin, server(copy=1) as other_copy:
-    admin.put("/families/rose", name="Roses")
-    for variety in range(VARIETIES):
-        admin.put(f"/varieties/v{variety}", name="A rose", family="rose")
-    for grower in range(GROWERS):
-        admin.put(f"/growers/g{grower}", name="A nursery")
-
+    stock(admin, {"rose": [f"v{n}" for n in range(VARIETIES)]}, [f"g{n}" for n in range(GROWERS)])
     clerk = admin.sign_up(name="Cees", role="clerk")
     analyst = admin.sign_up(name="Anna", role="analyst")
     grower = admin.sign_up(name="Gijs", role="grower", grower="g0")

@@ -4,7 +4,7 @@ histories, and a crowd of rivals."""
 import datetime
 from fractions import Fraction
 
-from auction import server, timed
+from auction import sale, server, stock, timed
 
 MAX_SALES, MAX_STEMS, MAX_PRICE = 10_000, 1_000_000, 1_000
 FAMILY, VARIETY, GROWER = "f" * 40, "v" * 40, "g" * 40
@@ -14,16 +14,13 @@ ALL_TIME = "1900-W01..2999-W52"
 def sales(count, day, price):
     """Each of 4,000 products in turn."""
     return [
-        dict(grower=GROWER, variety=VARIETY, length_cm=1 + i % 1000,
-             quality=["A1", "A2", "B1", "B2"][i // 1000 % 4], day=day, stems=MAX_STEMS, price=price)
+        sale(GROWER, VARIETY, 1 + i % 1000, ["A1", "A2", "B1", "B2"][i // 1000 % 4], day, MAX_STEMS, price)
         for i in range(count)
     ]
 
 
 with server() as admin:
-    admin.put(f"/families/{FAMILY}", name="F")
-    admin.put(f"/varieties/{VARIETY}", name="V", family=FAMILY)
-    admin.put(f"/growers/{GROWER}", name="G")
+    stock(admin, {FAMILY: [VARIETY]}, [GROWER])
 
     too_many = {"sales": sales(MAX_SALES + 1, "2024-01-01", 1)}
     admin.call("PUT", "/batches/too-many", too_many, expect=[400])
@@ -59,11 +56,10 @@ with server() as admin:
     with timed("withdrawing"):
         admin.call("DELETE", "/batches/dear")
 
-    admin.put("/families/old", name="F")
-    admin.put("/varieties/old", name="V", family="old")
+    stock(admin, {"old": ["old"]})
     mondays = [datetime.date(1900, 1, 1) + datetime.timedelta(weeks=week) for week in range(6_500)]
     admin.put("/batches/history", sales=[
-        {**sales(1, monday.isoformat(), [0.25, 0.75][week % 2])[0], "variety": "old"}
+        sale(GROWER, "old", day=monday, stems=MAX_STEMS, price=[0.25, 0.75][week % 2])
         for week, monday in enumerate(mondays)
     ])
     with timed("an index since 1900"):
@@ -74,10 +70,8 @@ with server() as admin:
     assert [week["direct"] is None for week in weeks] == [True] * 52 + [False] * 6_448
 
     # No two of these weeks have a product in common until the last, which passes over all the rest.
-    admin.put("/families/odd", name="F")
-    for variety in ["odd-0", "odd-1"]:
-        admin.put(f"/varieties/{variety}", name="V", family="odd")
-    products = sales(4_000, None, 0.25)
+    stock(admin, {"odd": ["odd-0", "odd-1"]})
+    products = sales(4_000, mondays[0], 0.25)
     odd = [
         {**products[week % 4_000], "variety": f"odd-{week // 4_000}", "day": monday.isoformat()}
         for week, monday in enumerate(mondays[:-1])
@@ -101,16 +95,16 @@ with server() as admin:
     assert (len(found["movers"]), found["change_percent"]) == (6_499, 0)
 
     growers = [f"grower-{number}" for number in range(3_000)]
-    for grower in growers:
-        admin.put(f"/growers/{grower}", name="G")
-    lot = sales(1, "2024-02-05", 0.5)[0]
-    admin.put("/batches/crowd", sales=[{**lot, "grower": each} for each in growers + [GROWER] * 200])
+    stock(admin, {}, growers)
+    admin.put("/batches/crowd", sales=[
+        sale(each, VARIETY, day="2024-02-05", stems=MAX_STEMS) for each in growers + [GROWER] * 200
+    ])
     with timed("a page of lots with 3,000 rivals"):
         lots = admin.get(f"/growers/{GROWER}/lots?variety={VARIETY}")["items"]
     assert [each["benchmark"]["premium_percent"] for each in lots] == [0] * 200
 
     # Each week's mean price is a fraction with a denominator of its own.
-    own = [{**lot, "variety": "old", "grower": growers[0], "day": day.isoformat()} for day in mondays]
+    own = [sale(growers[0], "old", day=monday, stems=MAX_STEMS) for monday in mondays]
     for grower in growers[1:3]:
         admin.put(f"/batches/of-{grower}", sales=[
             {**each, "grower": grower, "stems": 1 + week} for week, each in enumerate(own)

@@ -3,15 +3,12 @@
 import time
 from concurrent.futures import ThreadPoolExecutor
 
-from auction import server
+from auction import sale, server, stock
 
-SALES = 10_000 * [dict(grower="ann", variety="naomi", length_cm=50, quality="A1",
-                       day="2026-06-01", stems=1, price=0.5)]
+SALES = 10_000 * [sale()]
 
 with server() as admin, server(copy=1) as other_copy, ThreadPoolExecutor(1) as pool:
-    admin.put("/families/rose", name="Roses")
-    admin.put("/varieties/naomi", name="Naomi", family="rose")
-    admin.put("/growers/ann", name="Ann")
+    stock(admin, {"rose": ["naomi"]}, ["ann"])
 
     def withdraw(batch, delay):
         time.sleep(delay)
