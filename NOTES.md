@@ -31,9 +31,12 @@
   compared with none. Its own page of movers doesn't depend on `base`, and a later week may be
   compared with one before `base`.
 - A week in which the family sold nothing isn't listed, and its page of movers is a 404.
-- The earlier week that a week is compared with is `compared_with`. The change, the matched figures,
-  the movers, `entered` and `left` are all against it. A week that matched by passing over others is
-  never passed over itself.
+- A week is compared with the last earlier week with sales. If they have no product in common, and
+  that week matched nothing itself, the one before it is tried, and so on. A week that matched, even
+  by passing over others, is tried but never passed over. The week that's found is `compared_with`,
+  and the change, the matched figures, the movers, `entered` and `left` are all against it.
+- If none is found, the week matched nothing. The index stays level, `change_percent` is null, and
+  `compared_with` is the last earlier week with sales.
 - Movers of the same size come in order of variety, stem length and quality.
 - An index of over about 900 trillion is shown as null, and the chain goes on.
 - Published figures have four places, and no later week is worked out from a rounded one. A
@@ -47,6 +50,8 @@
   as that week.
 - A missing or malformed `period`, a malformed `against` or a run that ends before it starts gets a 400
   that names the field. An empty `against` or `base` counts as left out.
+- A week's `direct` has its comparison's `against`, `change_percent` and `mix_percent`, and the week's
+  own `matched_percent`.
 - A comparison is a 404 if the family sold nothing in one of its periods. In the index, that week's
   `direct` is null. The period that a week is compared with may lie before `base` or after `to`.
 
@@ -54,7 +59,8 @@
 - A rival is a grower, however many lots or accounts they have. Three are enough, whatever their
   shares, so if one sold nearly all of the stems, the benchmark is that rival's price.
 - A benchmark is weighted by stems. It names no rival, and doesn't say how many there were.
-- A day is over at midnight in UTC by the database's clock. Until then, staff see no benchmark either.
+- A lot is listed at once. Its `benchmark` is null, whoever asks, until midnight in UTC by the
+  database's clock.
 - A premium is rounded once, and a tie goes to the even digit.
 - A summary ignores `limit` and `after`. With no lots, its average price is null.
 - Asking for a rival's lots or summary gets the same 404 as for a grower that doesn't exist.
